@@ -20,6 +20,7 @@ test "the 24 ways to draw give all 24 orders of four items" {
 test "fewer than two items need no randomness" {
   var items = List.filled(each(0, 1), "only")
   shuffle(edit items, _ => panic("nothing should be drawn"))
+  expect items.all(item => item == "only")
 }
 
 test "a draw that's out of range panics, and doesn't bias the order" {

@@ -1,0 +1,107 @@
+import random
+
+const search: List<Text> = ["Search", "Engineering", "Acme"]
+const mobile: List<Text> = ["Mobile", "Engineering", "Acme"]
+
+fn at(time: Duration) -> Moment { Moment.epoch() + time }
+
+fn hourly(min_contributors: Quorum) -> Pool<Text> {
+  Pool<Text>.new(Policy { min_contributors, interval: 1h })
+}
+
+// Releases, and describes each batch as "category: values", with its values sorted.
+fn run(edit pool: Pool<Text>, time: Duration) -> List<Text> {
+  pool
+    .release(at(time), _ => 0)
+    .map(batch => "{batch.category.join("/")}: {batch.values.sorted().join(" ")}")
+}
+
+test "a category is released once, when enough contributors are waiting" {
+  var pool = hourly(3)
+  pool.submit("a", "ann", search, at(5m))
+  pool.submit("b", "bob", search, at(10m))
+  pool.submit("m", "max", mobile, at(15m))
+  expect run(edit pool, 1h) == []
+  pool.submit("c", "cat", search, at(70m))
+  expect run(edit pool, 2h) == ["Search/Engineering/Acme: a b c"]
+  expect run(edit pool, 3h) == []
+  expect pool.held_count() == 1
+}
+
+test "repeats count once, and are all released" {
+  var pool = hourly(2)
+  for value in ["a1", "a2", "a2"] { pool.submit(value, "ann", search, at(5m)) }
+  expect run(edit pool, 1h) == []
+  pool.submit("b", "bob", search, at(70m))
+  expect run(edit pool, 2h) == ["Search/Engineering/Acme: a1 a2 a2 b"]
+}
+
+test "those who were released are no company for a latecomer" {
+  var pool = hourly(2)
+  for name in ["ann", "bob"] { pool.submit("early", name, search, at(5m)) }
+  pool.submit("late", "cat", search, at(61m))
+  expect run(edit pool, 62m) == ["Search/Engineering/Acme: early early"]
+  expect run(edit pool, 2h) == []
+  expect pool.held_count() == 1
+}
+
+test "teams of the same name in two departments are different categories" {
+  var pool = hourly(2)
+  pool.submit("a", "ann", ["Support", "Engineering"], at(5m))
+  pool.submit("b", "bob", ["Support", "Sales"], at(5m))
+  expect run(edit pool, 1h) == []
+}
+
+test "submitting never sets off a release, even on the hour" {
+  var pool = hourly(2)
+  time = each(1h, 90m, 2h - 1us)
+  for name in ["ann", "bob"] { pool.submit("x", name, search, at(time)) }
+  expect run(edit pool, time) == []
+  expect pool.next_round(at(time)) == at(2h)
+  expect run(edit pool, 2h) == ["Search/Engineering/Acme: x x"]
+}
+
+test "a release time is rounded down, before 1970 too" {
+  var pool = hourly(1)
+  hour = each(-5h, 5h)
+  pool.submit("a", "ann", search, at(hour - 10m))
+  expect pool.release(at(hour + 59m), _ => 0)
+    == [Batch<Text> { category: search, released_at: at(hour), values: ["a"] }]
+}
+
+test "a clock that goes back repeats no round" {
+  var pool = hourly(1)
+  expect run(edit pool, 5h) == []
+  pool.submit("a", "ann", search, at(10m))
+  expect pool.next_round(at(10m)) == at(6h)
+  for time in [1h, 5h] { expect run(edit pool, time) == [] }
+  expect run(edit pool, 6h) == ["Search/Engineering/Acme: a"]
+}
+
+test "batches are in order of category, and not of arrival" {
+  var pool = hourly(1)
+  for team in ["B", "C", "A"] { pool.submit("x", "ann", [team], at(5m)) }
+  expect run(edit pool, 1h) == ["A: x", "B: x", "C: x"]
+}
+
+test "the supplied randomness decides the order of values" {
+  var pool = hourly(3), orders = Set<List<Text>>()
+  for name in ["ann", "bob", "cat"] { pool.submit(name, name, search, at(5m)) }
+  for seed in 0..50 {
+    expect order_from(pool, seed) == order_from(pool, seed)
+    orders.add(order_from(pool, seed))
+  }
+
+  expect orders.size == 6
+}
+
+fn order_from(take pool: Pool<Text>, seed: Int) -> List<Text> {
+  var rng = random.new(seed)
+  pool.release(at(1h), n => rng.below(n))[0].values
+}
+
+test "an empty path is refused" {
+  var pool = hourly(1)
+  expect pool.submit("a", "ann", [], at(5m)) fails EmptyPath {}
+  expect pool.held_count() == 0
+}
