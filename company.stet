@@ -1,5 +1,6 @@
 // Holds each submitted value until enough different contributors share its category, so that a
-// result can't be traced to a very small group.
+// result can't be traced to a very small group. A value that waits too long moves to a broader
+// category, and is discarded if none fills.
 
 pub module
 
@@ -15,6 +16,8 @@ pub type Period = Duration where it > 0s
 pub data Policy {
   // How many different contributors a category needs before it's released.
   min_contributors: Quorum,
+  // How long a value waits in each category before it moves up, or after the last is discarded.
+  wait: Period,
   // Rounds fall on the multiples of this, counted from the start of 1970 in UTC.
   interval: Period,
 }
@@ -31,12 +34,16 @@ pub type Pool<T: Owned + Copy> {
   pub readonly policy: Policy,
   held: List<Report<T>>,
   last_round: Moment?,
+  // How many values never found company. Like `held_count`, this is for the operator alone.
+  pub readonly discarded_count: Size,
 }
 
-pub fn Pool.new(policy: Policy) -> Pool<T> { Pool { policy, held: [], last_round: none } }
+pub fn Pool.new(policy: Policy) -> Pool<T> {
+  Pool { policy, held: [], last_round: none, discarded_count: 0 }
+}
 
 // Holds a value, which takes part from the next round on. The path goes from the narrowest category
-// to the broadest, as in ["Search", "Engineering", "Acme"].
+// to the broadest, as in ["Search", "Engineering", "Acme"]. `wait` replaces the policy's.
 //
 // Contributors are compared exactly, so give each person one id that they can't choose.
 pub fn Pool.submit(
@@ -45,13 +52,24 @@ pub fn Pool.submit(
   take contributor: Text,
   take path: List<Text>,
   now: Moment,
+  wait: Period? = none,
 ) fails EmptyPath {
   if path.is_empty() { fail EmptyPath {} }
-  @held.push(Report { value, contributor, path, joined: @next_round(now) })
+  joined = @next_round(now)
+  @held.push(Report {
+    value,
+    contributor,
+    path,
+    wait: wait else @policy.wait,
+    joined,
+    level: 0,
+    since: joined,
+  })
 }
 
 // Runs the latest round that's due, unless it has been run, and returns a batch for each category
-// that's full, sorted by category.
+// that's full, sorted by category. Of the values that are left, those whose wait has passed move up
+// or are discarded.
 //
 // `random_below(n)` has to return an unpredictable number from 0 to n - 1, as `Random.below` does.
 pub fn Pool.release(edit self, now: Moment, random_below: fn(Int) -> Int) -> List<Batch<T>> {
@@ -61,6 +79,9 @@ pub fn Pool.release(edit self, now: Moment, random_below: fn(Int) -> Int) -> Lis
   batches = batching.full_batches(@held, round, @policy.min_contributors, random_below)
   released = Set.of(batches.map(batch => batch.category))
   @held.retain(report => not (report.takes_part(round) and released.has(report.category())))
+  unreleased_count = @held.size
+  @held = @held.filter_map(report => report.aged(round))
+  @discarded_count += unreleased_count - @held.size
   @last_round = round
   batches
 }

@@ -6,7 +6,7 @@ const mobile: List<Text> = ["Mobile", "Engineering", "Acme"]
 fn at(time: Duration) -> Moment { Moment.epoch() + time }
 
 fn hourly(min_contributors: Quorum) -> Pool<Text> {
-  Pool<Text>.new(Policy { min_contributors, interval: 1h })
+  Pool<Text>.new(Policy { min_contributors, wait: 10h, interval: 1h })
 }
 
 // Releases, and describes each batch as "category: values", with its values sorted.
@@ -104,4 +104,82 @@ test "an empty path is refused" {
   var pool = hourly(1)
   expect pool.submit("a", "ann", [], at(5m)) fails EmptyPath {}
   expect pool.held_count() == 0
+}
+
+test "values move up once their wait has passed, and are released in the round after" {
+  var pool = hourly(2)
+  pool.submit("a", "ann", search, at(each(0s, 1h - 1us)))
+  pool.submit("m", "max", mobile, at(5m))
+  for hour in 1..=11 { expect run(edit pool, hour * 1h) == [] }
+  expect run(edit pool, 12h) == ["Engineering/Acme: a m"]
+}
+
+test "company that comes at the very end of the wait keeps the narrow category" {
+  var pool = hourly(2)
+  pool.submit("a", "ann", search, at(59m))
+  for hour in 1..=10 { expect run(edit pool, hour * 1h) == [] }
+  pool.submit("b", "bob", search, at(10h + 59m))
+  expect run(edit pool, 11h) == ["Search/Engineering/Acme: a b"]
+}
+
+test "a full department doesn't sweep up a value that's still waiting in its team" {
+  var pool = hourly(2)
+  pool.submit("a", "ann", search, at(5m))
+  for name in ["dee", "eve"] { pool.submit("x", name, ["Engineering", "Acme"], at(5m)) }
+  expect run(edit pool, 1h) == ["Engineering/Acme: x x"]
+  expect pool.held_count() == 1
+}
+
+test "someone who writes in two teams counts once in their department" {
+  var pool = hourly(2)
+  for path in [search, mobile] { pool.submit("a", "ann", path, at(5m)) }
+  for hour in 1..=40 { expect run(edit pool, hour * 1h) == [] }
+  expect pool.discarded_count == 2
+}
+
+test "a value is discarded after a full wait in every category" {
+  var pool = hourly(2)
+  pool.submit("a", "ann", search, at(5m))
+  for hour in 1..=31 {
+    expect pool.held_count() == 1 and pool.discarded_count == 0
+    expect run(edit pool, hour * 1h) == []
+  }
+
+  expect pool.held_count() == 0 and pool.discarded_count == 1
+  pool.submit("b", "bob", ["Acme"], at(31h))
+  expect run(edit pool, 32h) == []
+}
+
+test "a submission's own wait replaces the policy's, and is rounded up to whole intervals" {
+  var pool = hourly(2)
+  (wait, released_in) = each((1us, 3), (1h, 3), (61m, 4), (20h, 22))
+  pool.submit("a", "ann", search, at(5m), wait)
+  pool.submit("d", "dee", ["Engineering", "Acme"], at(5m), 100h)
+  for hour in 1..released_in { expect run(edit pool, hour * 1h) == [] }
+  expect run(edit pool, released_in * 1h) == ["Engineering/Acme: a d"]
+}
+
+test "a round that comes years late skips no category" {
+  var pool = hourly(2)
+  pool.submit("a", "ann", search, at(5m))
+  pool.submit("m", "max", mobile, at(5m))
+  expect run(edit pool, 100_000h) == []
+  expect run(edit pool, 100_001h) == ["Engineering/Acme: a m"]
+}
+
+test "a backdated value gets its whole wait" {
+  var pool = hourly(2)
+  expect run(edit pool, 100h) == []
+  pool.submit("a", "ann", search, at(5m))
+  pool.submit("m", "max", mobile, at(5m))
+  for hour in 101..=111 { expect run(edit pool, hour * 1h) == [] }
+  expect run(edit pool, 112h) == ["Engineering/Acme: a m"]
+}
+
+test "a wait that runs past the last Moment isn't cut short" {
+  end_of_time = at((1 << 59) * 1us)
+  var pool = Pool<Text>.new(Policy { min_contributors: 2, wait: 1h, interval: 1us })
+  pool.submit("a", "ann", ["Acme"], end_of_time - 1m)
+  expect pool.release(end_of_time, _ => 0) == []
+  expect pool.held_count() == 1
 }
