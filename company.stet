@@ -4,8 +4,8 @@
 
 pub module
 
-import ./core/batch as batching
-import ./core/report { Report }
+import ./core/batch as batching { is_batch_of, is_in_full_category }
+import ./core/report { Report, waiting_in }
 
 // The values of one category, in a shuffled order, and the round that released them.
 pub type Batch<T: Owned + Copy> = batching.Batch<T>
@@ -37,6 +37,7 @@ pub type Pool<T: Owned + Copy> {
   // How many values never found company. Like `held_count`, this is for the operator alone.
   pub readonly discarded_count: Size,
 }
+  claim every method { @policy == old @policy }
 
 pub fn Pool.new(policy: Policy) -> Pool<T> {
   Pool { policy, held: [], last_round: none, discarded_count: 0 }
@@ -54,17 +55,26 @@ pub fn Pool.submit(
   now: Moment,
   wait: Period? = none,
 ) fails EmptyPath {
+  claim fails == path.is_empty()
+  claim if fails { identical(self, old self) }
+
+  // It adds just this report, and keeps nothing of `now` but the round that comes next.
+  claim identical(self, Pool { ..old self, held: @held })
+  claim if succeeds {
+    @held.size == old @held.size + 1
+      and identical(@held[..@held.size - 1], old @held)
+      and @held.last() is some(added)
+      and identical(added.value, old value)
+      and added.contributor == old contributor
+      and added.path == old path
+      and added.level == 0
+      and added.wait == (wait else @policy.wait)
+      and added.joined == @next_round(now)
+      and added.since == added.joined
+  }
+
   if path.is_empty() { fail EmptyPath {} }
-  joined = @next_round(now)
-  @held.push(Report {
-    value,
-    contributor,
-    path,
-    wait: wait else @policy.wait,
-    joined,
-    level: 0,
-    since: joined,
-  })
+  @held.push(Report.new(value, contributor, path, wait else @policy.wait, @next_round(now)))
 }
 
 // Runs the latest round that's due, unless it has been run, and returns a batch for each category
@@ -73,12 +83,65 @@ pub fn Pool.submit(
 //
 // `random_below(n)` has to return an unpredictable number from 0 to n - 1, as `Random.below` does.
 pub fn Pool.release(edit self, now: Moment, random_below: fn(Int) -> Int) -> List<Batch<T>> {
+  spec before = old @held
+  spec due = now.round_down((old @policy).interval)
+  spec needed = (old @policy).min_contributors
+  spec has_run = old @last_round is some(previous) and due <= previous
+  spec unreleased = before.filter(report => not is_in_full_category(report, before, due, needed))
+
+  // A batch has exactly the values of its category, from enough different contributors.
+  claim every batch in result { is_batch_of(batch, before, due, needed) }
+
+  // Each of those values has waited in full for each narrower category on its path.
+  claim every batch in result {
+    every report in waiting_in(before, batch.category, due) {
+      batch.released_at.micros() - report.joined.micros()
+        >= (report.path.size - batch.category.size) * report.wait.micros()
+    }
+  }
+
+  // Its time is a multiple of the interval, unless that would be before the earliest Moment.
+  claim every batch in result {
+    batch.released_at.micros()
+      == max(now.micros() - now.micros().floor_mod(@policy.interval.micros()), -(1 << 59))
+  }
+
+  // Batches are in order of category, and none comes twice.
+  claim every j in 0..result.size {
+    every i in 0..j { result[i].category < result[j].category }
+  }
+
+  // A round is only run once.
+  claim if has_run { result.is_empty() and identical(self, old self) } else { @last_round == due }
+
+  // It releases every category that's full.
+  claim has_run or every report in before {
+    if is_in_full_category(report, before, due, needed) {
+      any batch in result { batch.category == report.path[report.level..] }
+    }
+  }
+
+  // What it released is gone, the rest has only aged, and each discard is counted.
+  claim has_run or identical(@held, unreleased.filter_map(report => report.aged(due)))
+  claim has_run or @held.size + @discarded_count == unreleased.size + old @discarded_count
+
   round = now.round_down(@policy.interval)
   if @last_round is some(last) and round <= last { return [] }
 
   batches = batching.full_batches(@held, round, @policy.min_contributors, random_below)
   released = Set.of(batches.map(batch => batch.category))
+  prove every report in before {
+    (report.takes_part(round) and released.has(report.category()))
+      == is_in_full_category(report, before, due, needed)
+  }
+
+  proof filter_same(
+    before,
+    report => not (report.takes_part(round) and released.has(report.category())),
+    report => not is_in_full_category(report, before, due, needed),
+  )
   @held.retain(report => not (report.takes_part(round) and released.has(report.category())))
+  prove identical(@held, unreleased)
   unreleased_count = @held.size
   @held = @held.filter_map(report => report.aged(round))
   @discarded_count += unreleased_count - @held.size
@@ -88,6 +151,13 @@ pub fn Pool.release(edit self, now: Moment, random_below: fn(Int) -> Int) -> Lis
 
 // The first round after `now` that hasn't been run, which is when to call `release` next.
 pub fn Pool.next_round(self, now: Moment) -> Moment {
+  claim result >= now
+  claim result.micros() == min(
+    (max(now, @last_round else now).micros().floor_div(@policy.interval.micros()) + 1)
+      * @policy.interval.micros(),
+    1 << 59,
+  )
+
   latest = max(now, @last_round else now)
   (latest + 1us).round_up(@policy.interval)
 }

@@ -1,6 +1,6 @@
 // Turns the reports of each full category into a batch. This is the only way out for a value.
 
-import ./report { Category, Report, has_company }
+import ./report { Category, Report, contributor_count, has_company, waiting_in }
 import ./shuffle { shuffle }
 
 // The values of one category, released together. It has no place for a contributor or an arrival.
@@ -12,17 +12,123 @@ pub fn full_batches<T: Owned + Copy>(
   needed: Int,
   random_below: fn(Int) -> Int,
 ) -> List<Batch<T>> {
-  groups = reports.filter(report => report.takes_part(round)).group_by(report => report.category())
-  var batches = List<Batch<T>>()
+  claim every batch in result { is_batch_of(batch, reports, round, needed) }
+  claim every report in reports {
+    if is_in_full_category(report, reports, round, needed) {
+      any batch in result { batch.category == report.path[report.level..] }
+    }
+  }
 
-  // The groups are in order of their first arrivals, which mustn't show.
-  for category in groups.keys().sorted() {
-    group = groups[category]
-    if not has_company(group, needed) { continue }
-    var values = group.map(report => report.value)
+  claim every j in 0..result.size {
+    every i in 0..j { result[i].category < result[j].category }
+  }
+
+  groups = group_by_category(reports, round)
+  categories = full_categories(groups, needed)
+  var batches = List<Batch<T>>()
+  for at, category in categories {
+    invariant batches.size == at and every i, batch in batches { batch.category == categories[i] }
+    invariant every batch in batches { is_batch_of(batch, reports, round, needed) }
+
+    var values = groups[category].map(report => report.value)
     shuffle(edit values, random_below)
-    batches.push(Batch { category, released_at: round, values })
+    prove identical(groups[category], waiting_in(reports, category, round))
+    prove contributor_count(waiting_in(reports, category, round)) >= needed
+    prove is_permutation(values, waiting_in(reports, category, round).map(report => report.value))
+    batch = Batch { category, released_at: round, values }
+    prove is_batch_of(batch, reports, round, needed)
+    batches.push(batch)
   }
 
   batches
+}
+
+fn group_by_category<T: Owned + Copy>(
+  reports: [Report<T>],
+  round: Moment,
+) -> Map<Category, List<Report<T>>> {
+  claim every category, group in result { identical(group, waiting_in(reports, category, round)) }
+  claim every report in reports {
+    if report.since <= round { result.has(report.category()) }
+  }
+
+  present = reports.filter(report => report.takes_part(round))
+  groups = present.group_by(report => report.category())
+  prove every category, group in groups {
+    identical(group, waiting_in(reports, category, round))
+  } by {
+    prove identical(group, present.filter(report => report.category() == category))
+    filter_same(
+      present,
+      report => report.category() == category,
+      report => report.path[report.level..] == category,
+    )
+    waiting_in_two_steps(reports, category, round)
+  }
+
+  groups
+}
+
+// They're sorted, since the groups are in order of their first arrivals, which mustn't show.
+fn full_categories<T: Owned + Copy>(
+  groups: Map<Category, List<Report<T>>>,
+  needed: Int,
+) -> List<Category> {
+  claim every category in result {
+    groups.has(category) and contributor_count(groups[category]) >= needed
+  }
+
+  claim every category, group in groups {
+    if contributor_count(group) >= needed { result.has(category) }
+  }
+
+  claim every j in 0..result.size {
+    every i in 0..j { result[i] < result[j] }
+  }
+
+  full = groups.keys().filter(category => has_company(groups[category], needed))
+  prove groups.keys().all_distinct(category => category)
+  prove full.all_distinct(category => category)
+  prove full.sorted().all_distinct(category => category)
+  prove every j in 0..full.size {
+    every i in 0..j { not (full.sorted()[j] < full.sorted()[i]) }
+  }
+
+  full.sorted()
+}
+
+// The batch has exactly the values that were waiting in its category, which was full.
+pub spec fn is_batch_of<T: Owned + Copy>(
+  batch: Batch<T>,
+  reports: [Report<T>],
+  round: Moment,
+  needed: Int,
+) -> Bool {
+  sources = waiting_in(reports, batch.category, round)
+  batch.released_at == round
+    and contributor_count(sources) >= needed
+    and is_permutation(batch.values, sources.map(report => report.value))
+}
+
+pub spec fn is_in_full_category<T: Owned + Copy>(
+  report: Report<T>,
+  reports: [Report<T>],
+  round: Moment,
+  needed: Int,
+) -> Bool {
+  report.since <= round
+    and contributor_count(waiting_in(reports, report.path[report.level..], round)) >= needed
+}
+
+proof fn waiting_in_two_steps<T: Owned + Copy>(
+  reports: [Report<T>],
+  category: [Text],
+  round: Moment,
+) {
+  claim identical(
+    waiting_in(reports, category, round),
+    reports
+      .filter(report => report.since <= round)
+      .filter(report => report.path[report.level..] == category),
+  )
 }

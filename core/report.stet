@@ -4,25 +4,56 @@
 // tell apart two departments' teams that have the same name.
 pub type Category = List<Text>
 
-pub data Report<T: Owned + Copy> {
-  value: T,
-  contributor: Text,
-  path: List<Text>,
-  wait: Duration,
+pub type Period = Duration where it > 0s
+
+pub type Report<T: Owned + Copy> {
+  pub readonly value: T,
+  pub readonly contributor: Text,
+  pub readonly path: List<Text>,
+  pub readonly wait: Period,
   // The first round that it could take part in. The exact time of its arrival is never kept.
-  joined: Moment,
+  pub readonly joined: Moment,
   // Where it is on its path, and the round in which its wait there began.
-  level: Size,
-  since: Moment,
+  pub readonly level: Size,
+  pub readonly since: Moment,
 } where level < path.size
+  // It has waited in full in every category that it has left.
+  claim @since.micros() - @joined.micros() >= @level * @wait.micros()
+
+pub fn Report.new(
+  take value: T,
+  take contributor: Text,
+  take path: List<Text>,
+  wait: Period,
+  joined: Moment,
+) -> Report<T> {
+  require not path.is_empty()
+
+  Report { value, contributor, path, wait, joined, level: 0, since: joined }
+}
 
 pub fn Report.category(self) -> Category { copy @path[@level..] }
 
-pub fn Report.takes_part(self, round: Moment) -> Bool { @joined <= round }
+pub fn Report.takes_part(self, round: Moment) -> Bool { @since <= round }
 
 // Moves a report that the round didn't release up by one category, if its wait has passed. Returns
 // none if its path has run out. The wait starts again, so a late round never skips a category.
-pub fn Report.aged(take self, round: Moment) -> Report<T>? {
+pub fn Report.aged(self, round: Moment) -> Report<T>? {
+  spec has_waited = round.micros() - @since.micros() >= @wait.micros()
+
+  claim (result is none) == (has_waited and @level == @path.size - 1)
+  claim if result is some(next) {
+    identical(
+      (next.value, next.contributor, next.path, next.wait, next.joined),
+      (@value, @contributor, @path, @wait, @joined),
+    )
+      and if has_waited {
+        next.level == @level + 1 and next.since == round
+      } else {
+        next.level == @level and next.since == @since
+      }
+  }
+
   if round - @since < @wait { return self }
   if @level + 1 == @path.size { return none }
   Report { ..self, level: @level + 1, since: round }
@@ -30,7 +61,36 @@ pub fn Report.aged(take self, round: Moment) -> Report<T>? {
 
 // Whether the reports come from at least `needed` different contributors.
 pub fn has_company<T: Owned + Copy>(reports: [Report<T>], needed: Int) -> Bool {
+  claim result == (contributor_count(reports) >= needed)
+
   var seen = Set<Text>()
-  for report in reports { seen.add(report.contributor) }
+  for at, report in reports {
+    invariant seen.size == contributor_count(reports[..at])
+    invariant every name: Text {
+      seen.has(name) == any earlier in reports[..at] { earlier.contributor == name }
+    }
+
+    seen.add(report.contributor)
+  }
+
   seen.size >= needed
+}
+
+// The claims are written in these terms, which share nothing with the code above.
+
+// Only a contributor's first report counts.
+pub spec fn contributor_count<T: Owned + Copy>(reports: [Report<T>]) -> Int {
+  last = reports.last() else return 0
+  earlier = reports[..reports.size - 1]
+  is_repeat = any report in earlier { report.contributor == last.contributor }
+  contributor_count(earlier) + if is_repeat { 0 } else { 1 }
+}
+
+// The reports that a round finds in a category.
+pub spec fn waiting_in<T: Owned + Copy>(
+  reports: [Report<T>],
+  category: [Text],
+  round: Moment,
+) -> [Report<T>] {
+  reports.filter(report => report.since <= round and report.path[report.level..] == category)
 }
