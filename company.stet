@@ -5,7 +5,7 @@
 pub module
 
 import ./core/batch as batching { is_batch_of, is_in_full_category }
-import ./core/report { Report, waiting_in }
+import ./core/report { Report, contributor_count, repeats_count_once, waiting_in }
 
 // The values of one category, in a shuffled order, and the round that released them.
 pub type Batch<T: Owned + Copy> = batching.Batch<T>
@@ -164,3 +164,19 @@ pub fn Pool.next_round(self, now: Moment) -> Moment {
 
 // How many values are waiting. This is for the operator: watching it change shows when they arrive.
 pub fn Pool.held_count(self) -> Size { @held.size }
+
+// These two are for proved.stet, which can't see the pool's reports.
+
+internal spec fn Pool.is_all_from(self, author: Text) -> Bool {
+  every report in @held { report.contributor == author }
+}
+
+internal proof fn Pool.one_author_counts_once(self, author: Text) {
+  require @is_all_from(author)
+
+  claim every category: List<Text> {
+    every round: Moment { contributor_count(waiting_in(@held, category, round)) <= 1 }
+  } by {
+    repeats_count_once(waiting_in(@held, category, round), author)
+  }
+}

@@ -94,3 +94,14 @@ pub spec fn waiting_in<T: Owned + Copy>(
 ) -> [Report<T>] {
   reports.filter(report => report.since <= round and report.path[report.level..] == category)
 }
+
+pub proof fn repeats_count_once<T: Owned + Copy>(reports: [Report<T>], author: Text) {
+  require every report in reports { report.contributor == author }
+
+  claim contributor_count(reports) <= 1
+
+  if reports.size > 1 {
+    prove reports[..reports.size - 1][0].contributor == author
+    repeats_count_once(reports[..reports.size - 1], author)
+  }
+}
