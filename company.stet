@@ -4,6 +4,7 @@
 
 pub module
 
+import bytes { Bytes }
 import ./core/batch as batching { is_batch_of, is_in_full_category }
 import ./core/report { Report, contributor_count, repeats_count_once, waiting_in }
 
@@ -38,6 +39,9 @@ pub type Pool<T: Owned + Copy> {
   pub readonly discarded_count: Size,
 }
   claim every method { @policy == old @policy }
+
+// A wait can outlast a process, so a pool can be saved. Its bytes say who wrote each value.
+pub Pool<T: Owned + Copy + Bytes<For>> is Bytes
 
 pub fn Pool.new(policy: Policy) -> Pool<T> {
   Pool { policy, held: [], last_round: none, discarded_count: 0 }

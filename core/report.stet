@@ -1,5 +1,7 @@
 // One value while it's held, and the rule for when a group of them is large enough.
 
+import bytes { Bytes }
+
 // A category's name, followed by those of the categories that it's inside. It takes all of them to
 // tell apart two departments' teams that have the same name.
 pub type Category = List<Text>
@@ -19,6 +21,8 @@ pub type Report<T: Owned + Copy> {
 } where level < path.size
   // It has waited in full in every category that it has left.
   claim @since.micros() - @joined.micros() >= @level * @wait.micros()
+
+pub Report<T: Owned + Copy + Bytes<For>> is Bytes
 
 pub fn Report.new(
   take value: T,
