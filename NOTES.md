@@ -17,3 +17,16 @@
 4. Values are only released in rounds at fixed intervals, so submitting never sets off a release.
 5. My value is released at most once, and in the first round in which its category is full.
 6. My value is discarded only after it has waited in every category on its path, and is then gone.
+
+## Other rules
+- A wait is rounded up to whole intervals, and a value gets a last try in the round in which it ends.
+- A value that arrives exactly at a round's time joins the round after.
+- Missed rounds aren't made up. A late call runs one round, which moves a value by one category at
+  most, so a wait is a minimum, and nothing is discarded unless `release` is called.
+- Rounds never go back. If the clock does, a new value joins the first round that hasn't been run.
+  So after a `release` that's dated far ahead, nothing more is released until that date, as
+  `next_round` shows. A submission that's dated far ahead only delays itself.
+- Two categories are the same only if all the categories above them are too. Paths may differ in
+  length, and names are compared exactly. An empty name or contributor is one like any other.
+- `min_contributors` may be 1, which only delays and shuffles values.
+- Discards aren't in a round's output, since their timing would show when those values arrived.
