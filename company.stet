@@ -12,7 +12,7 @@ import ./core/report { Report, contributor_count, repeats_count_once, waiting_in
 pub type Batch<T: Owned + Copy> = batching.Batch<T>
 
 pub type Quorum = Int where it >= 1
-pub type Period = Duration where it > 0s
+pub type Period = report.Period  // A Duration that is more than 0.
 
 pub data Policy {
   // How many different contributors a category needs before it's released.
@@ -44,6 +44,9 @@ pub type Pool<T: Owned + Copy> {
 pub Pool<T: Owned + Copy + Bytes<For>> is Bytes
 
 pub fn Pool.new(policy: Policy) -> Pool<T> {
+  claim result.policy == policy and result.held.is_empty()
+  claim result.last_round is none and result.discarded_count == 0
+
   Pool { policy, held: [], last_round: none, discarded_count: 0 }
 }
 
