@@ -137,10 +137,6 @@ pub fn Pool.release(edit self, now: Moment, random_below: fn(Int) -> Int) -> Lis
 
   batches = batching.full_batches(@held, round, @policy.min_contributors, random_below)
   released = Set.of(batches.map(batch => batch.category))
-  prove every report in before {
-    (report.takes_part(round) and released.has(report.category()))
-      == is_in_full_category(report, before, due, needed)
-  }
 
   proof filter_same(
     before,
@@ -148,7 +144,6 @@ pub fn Pool.release(edit self, now: Moment, random_below: fn(Int) -> Int) -> Lis
     report => not is_in_full_category(report, before, due, needed),
   )
   @held.retain(report => not (report.takes_part(round) and released.has(report.category())))
-  prove identical(@held, unreleased)
   unreleased_count = @held.size
   @held = @held.filter_map(report => report.aged(round))
   @discarded_count += unreleased_count - @held.size

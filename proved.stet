@@ -30,6 +30,8 @@ pub fn write_alone(policy: Policy, author: Text, calls: [Call]) -> List<Batch<Te
   var pool = Pool<Text>.new(policy), published = List<Batch<Text>>()
   for call in calls {
     invariant published.is_empty() and pool.policy == policy
+
+    // No category can fill, since all that the pool holds is from one contributor.
     invariant pool.is_all_from(author)
 
     match call {

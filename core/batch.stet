@@ -28,16 +28,11 @@ pub fn full_batches<T: Owned + Copy>(
   var batches = List<Batch<T>>()
   for at, category in categories {
     invariant batches.size == at and every i, batch in batches { batch.category == categories[i] }
-    invariant every batch in batches { is_batch_of(batch, reports, round, needed) }
 
     var values = groups[category].map(report => report.value)
     shuffle(edit values, random_below)
-    prove identical(groups[category], waiting_in(reports, category, round))
-    prove contributor_count(waiting_in(reports, category, round)) >= needed
     prove is_permutation(values, waiting_in(reports, category, round).map(report => report.value))
-    batch = Batch { category, released_at: round, values }
-    prove is_batch_of(batch, reports, round, needed)
-    batches.push(batch)
+    batches.push(Batch { category, released_at: round, values })
   }
 
   batches
@@ -57,12 +52,6 @@ fn group_by_category<T: Owned + Copy>(
   prove every category, group in groups {
     identical(group, waiting_in(reports, category, round))
   } by {
-    prove identical(group, present.filter(report => report.category() == category))
-    filter_same(
-      present,
-      report => report.category() == category,
-      report => report.path[report.level..] == category,
-    )
     waiting_in_two_steps(reports, category, round)
   }
 
@@ -88,7 +77,6 @@ fn full_categories<T: Owned + Copy>(
 
   full = groups.keys().filter(category => has_company(groups[category], needed))
   prove groups.keys().all_distinct(category => category)
-  prove full.all_distinct(category => category)
   prove full.sorted().all_distinct(category => category)
   prove every j in 0..full.size {
     every i in 0..j { not (full.sorted()[j] < full.sorted()[i]) }

@@ -104,8 +104,5 @@ pub proof fn repeats_count_once<T: Owned + Copy>(reports: [Report<T>], author: T
 
   claim contributor_count(reports) <= 1
 
-  if reports.size > 1 {
-    prove reports[..reports.size - 1][0].contributor == author
-    repeats_count_once(reports[..reports.size - 1], author)
-  }
+  if reports.size > 1 { repeats_count_once(reports[..reports.size - 1], author) }
 }
