@@ -14,7 +14,17 @@ const paths: List<List<Text>> = [
 ]
 
 data Submission { contributor: Int, path: List<Text>, arrived: Int, wait: Int }
-data Call { time: Int, submitted_count: Int, batches: List<Batch<Int>>, held: Int, discarded: Int }
+data Draw { below: Int, answer: Int }
+
+data Call {
+  time: Int,
+  submitted_count: Int,
+  draws: List<Draw>,
+  batches: List<Batch<Int>>,
+  held: Int,
+  discarded: Int,
+}
+
 data History { needed: Int, interval: Int, submissions: List<Submission>, calls: List<Call> }
 
 // The clock mostly creeps forward, but sometimes leaps ahead or steps back.
@@ -32,10 +42,17 @@ fn play(seed: Int) -> History {
       pool.submit(submissions.size, "{contributor}", path, at(time), own_wait.map(n => n * 1m))
       submissions.push(Submission { contributor, path, arrived: time, wait: own_wait else wait })
     } else {
-      batches = pool.release(at(time), n => rng.below(n))
+      var draws = List<Draw>()
+      batches = pool.release(at(time), below => {
+        answer = rng.below(below)
+        draws.push(Draw { below, answer })
+        answer
+      })
+
       calls.push(Call {
         time,
         submitted_count: submissions.size,
+        draws,
         batches,
         held: pool.held_count(),
         discarded: pool.discarded_count,
@@ -87,7 +104,7 @@ test "the pool agrees with a plain model" (seed: Int) {
     admitted = call.submitted_count
     var round = call.time
     while round % interval != 0 { round -= 1 }
-    expected = if round > last_round {
+    var expected = if round > last_round {
       model_round(edit waiters, submissions, round, needed)
     } else {
       []
@@ -95,8 +112,9 @@ test "the pool agrees with a plain model" (seed: Int) {
 
     last_round = max(round, last_round)
 
-    expect call.batches.map(batch => Batch<Int> { ..batch, values: batch.values.sorted() })
-      == expected
+    var draws = call.draws.reversed()
+    for edit batch in expected { batch.values = model_shuffle(batch.values, edit draws) }
+    expect call.batches == expected and draws.is_empty()
     expect call.held == waiters.size
   }
 }
@@ -126,6 +144,18 @@ fn model_round(
 
   waiters.retain(waiter => not waiter.path.is_empty())
   batches
+}
+
+// Deals from the back of the batch. Each draw takes a value, and the last one fills the gap.
+fn model_shuffle(take values: List<Int>, edit draws: List<Draw>) -> List<Int> {
+  var dealt = List<Int>()
+  while values.size > 1 {
+    draw = draws.pop() else panic("the pool drew too few numbers")
+    expect draw.below == values.size
+    dealt.insert(0, values.swap_remove(draw.answer))
+  }
+
+  values + dealt
 }
 
 test "the histories reach every level of a path, and discards" {
