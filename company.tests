@@ -61,6 +61,14 @@ test "submitting never sets off a release, even on the hour" {
   expect run(edit pool, 2h) == ["Search/Engineering/Acme: x x"]
 }
 
+test "a pool keeps nothing of when in its interval a value arrived" {
+  var first = hourly(2), second = hourly(2)
+  hour = each(-5h, 0h, 5h)
+  first.submit("a", "ann", search, at(hour))
+  second.submit("a", "ann", search, at(hour + each(1us, 1s, 30m, 1h - 1us)))
+  expect first == second
+}
+
 test "a release time is rounded down, before 1970 too" {
   var pool = hourly(1)
   hour = each(-5h, 5h)
