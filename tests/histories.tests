@@ -1,6 +1,7 @@
 // Generates histories, and runs them through the package's public calls. Times here are in minutes,
 // and each value is the position of its submission, so that a test can trace it.
 
+import bytes
 import company { Batch, Policy, Pool }
 import random
 
@@ -15,8 +16,8 @@ const paths: List<List<Text>> = [
 
 pub data Submission { contributor: Text, path: List<Text>, arrived: Int, own_wait: Int? }
 
-// A submission's position, or the time of a call to `release`.
-pub type Step = submit(Int) | release(Int)
+// A position in `submissions`, a time to release, or saving and restoring the pool.
+pub type Step = submit(Int) | release(Int) | restart
 
 pub data History {
   needed: Int,
@@ -84,6 +85,10 @@ pub fn History.play(self) -> List<Call> {
 
         (held, discarded) = (pool.held_count(), pool.discarded_count)
         calls.push(Call { time, submitted_count, draws, batches, held, discarded })
+      }
+      :restart => {
+        pool =
+          bytes.try_decode<Pool<Int>>(bytes.encode(pool)) else panic("a sound pool was refused")
       }
     }
   }

@@ -1,5 +1,8 @@
 import bytes { Bytes }
+import codec
 import company { Policy, Pool }
+import random
+import ./histories { History, Step }
 
 data Answer is Bytes { stars: Int, comment: Text }
 
@@ -21,6 +24,67 @@ test "a restored pool carries on with its waits where they were" {
   batches = pool.release(at(5h), _ => 0)
   expect batches.size == 1 and batches[0].category == ["Acme"]
   expect batches[0].values.map(answer => answer.stars).sorted() == [2, 5]
+}
+
+test "restarts make no difference to a history" (seed: Int) {
+  history = History(seed)
+  seen = history.play()
+  var rng = random.stream(seed, 1)
+  for chance in [0.1, 1.0] {
+    var steps = List<Step>()
+    for step in history.steps {
+      if rng.chance(chance) { steps.push(:restart) }
+      steps.push(step)
+    }
+
+    expect History { ..history, steps }.play() == seen
+  }
+}
+
+// It has discarded Eve's answer. Ann's two have moved up to Acme, and Bob has a wait of his own.
+fn busy_pool() -> Pool<Answer> {
+  var pool = Pool<Answer>.new(Policy { min_contributors: 2, wait: 4h, interval: 1h })
+  pool.submit(Answer { stars: 1, comment: "I quit" }, "eve", ["Legal"], at(5m), 1h)
+  for stars in [2, 3] {
+    pool.submit(Answer { stars, comment: "too loud" }, "ann", ["Search", "Acme"], at(5m))
+  }
+
+  pool.submit(Answer { stars: 5, comment: "" }, "bob", ["Sales", "Acme"], at(65m), 5h)
+  _ = pool.release(at(5h), _ => 0)
+  pool
+}
+
+// `busy_pool`, as each version of the package has saved it. Add to these, and don't change them.
+const busy_pool_as_saved: List<Text> = [
+  """
+    84911ebf340fa0c3f51c0034e2300483a54b59618ec51b00a493d6021c00904e5a03a3074d19ab1c447c949183a1
+    8ec5b1c91b00a493d61c0034e2300401820d62f8a30248746f6f206c6f756443616e6e1c00904e5a036246536561
+    7263684441636d651b00a493d61c0034e2300401820d62f8a30348746f6f206c6f756443616e6e1c00904e5a0362
+    465365617263684441636d651c004827ad011c004827ad0100820d62f8a3054043626f621c0034e2300462455361
+    6c65734441636d6501
+    """,
+]
+
+test "a pool that was saved by this version or an earlier one carries on" {
+  var saves =
+    busy_pool_as_saved.map(hex => codec.from_hex(hex.replace("\n", "")) else panic("not hex"))
+  saves.push(bytes.encode(busy_pool()))
+  var pool = try bytes.try_decode<Pool<Answer>>(saves[each(0..saves.size)])
+  expect pool.policy == busy_pool().policy and pool.next_round(at(0s)) == at(6h)
+  expect pool.held_count() == 3 and pool.discarded_count == 1
+  for hour in 5..=7 { expect pool.release(at(hour * 1h), _ => 0) == [] }
+  batches = pool.release(at(8h), _ => 0)
+  expect batches.size == 1 and batches[0].category == ["Acme"]
+  expect batches[0].values.map(answer => answer.stars).sorted() == [2, 3, 5]
+}
+
+test "a saved pool has no trace of what was discarded or released" {
+  var pool = busy_pool()
+  for word in ["eve", "I quit", "Legal"] { expect not bytes.encode(pool).contains(word) }
+  words = ["ann", "too loud", "Search"]
+  for word in words { expect bytes.encode(pool).contains(word) }
+  for hour in 7..=8 { _ = pool.release(at(hour * 1h), _ => 0) }
+  for word in words { expect not bytes.encode(pool).contains(word) }
 }
 
 test "a damaged pool is refused, or runs without a panic" (position: u8, byte: u8) {
