@@ -17,6 +17,7 @@
 4. Values are only released in rounds at fixed intervals, so submitting never sets off a release.
 5. My value is released at most once, and in the first round in which its category is full.
 6. My value is discarded only after it has waited in every category on its path, and is then gone.
+7. Saving and restoring a pool changes none of this.
 
 ## Other rules
 - A wait is rounded up to whole intervals, and a value gets a last try in the round in which it ends.

@@ -35,7 +35,7 @@ fn main() {
 | `release(now, random_below)` | Runs the round that's due, if there is one, and returns a `Batch { category, released_at, values }` for each full category. |
 | `next_round(now)` | Says when to call `release` next. Calling it sooner does no harm. |
 | `held_count()`, `discarded_count` | Count the values that are waiting, and those that never found company. |
-| `bytes.encode(pool)`, `bytes.try_decode<Pool<T>>(saved)` | Save and restore a pool, if T is `Bytes`. |
+| `bytes.encode(pool)`, `bytes.try_decode<Pool<T>>(saved)` | Save and restore a pool, if T is `Bytes`. Restoring gives none if the pool fails its checksum, which covers all but the values themselves. |
 
 ## Rounds
 Rounds fall on the multiples of `interval`, counted from 1970 in UTC, so `24h` means midnight UTC.

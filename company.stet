@@ -6,6 +6,7 @@ pub module
 
 import bytes { Bytes }
 import ./core/batch as batching { is_batch_of, is_in_full_category }
+import ./core/checksum
 import ./core/report { Report, contributor_count, repeats_count_once, waiting_in }
 
 // The values of one category, in a shuffled order, and the round that released them.
@@ -37,7 +38,13 @@ pub type Pool<T: Owned + Copy> {
   last_round: Moment?,
   // How many values never found company. Like `held_count`, this is for the operator alone.
   pub readonly discarded_count: Size,
+  // It's none only in a pool that was saved before there were checksums, until its next round.
+  crc: u32?,
 }
+  // Restoring a pool tests this, and so refuses a damaged one.
+  claim if @crc is some(crc) {
+    crc == checksum_of(@policy, @last_round, @discarded_count, @held)
+  }
   claim every method { @policy == old @policy }
 
 // A wait can outlast a process, so a pool can be saved. Its bytes say who wrote each value.
@@ -45,9 +52,10 @@ pub Pool<T: Owned + Copy + Bytes<For>> is Bytes
 
 pub fn Pool.new(policy: Policy) -> Pool<T> {
   claim result.policy == policy and result.held.is_empty()
-  claim result.last_round is none and result.discarded_count == 0
+  claim result.last_round is none and result.discarded_count == 0 and result.crc is not none
 
-  Pool { policy, held: [], last_round: none, discarded_count: 0 }
+  crc = checksum_of<T>(policy, none, 0, [])
+  Pool { policy, held: [], last_round: none, discarded_count: 0, crc }
 }
 
 // Holds a value, which takes part from the next round on. The path goes from the narrowest category
@@ -66,7 +74,8 @@ pub fn Pool.submit(
   claim if fails { identical(self, old self) }
 
   // It adds just this report, and keeps nothing of `now` but the round that comes next.
-  claim identical(self, Pool { ..old self, held: @held })
+  claim identical(self, Pool { ..old self, held: @held, crc: @crc })
+  claim (@crc is none) == (old @crc is none)
   claim if succeeds {
     @held.size == old @held.size + 1
       and identical(@held[..@held.size - 1], old @held)
@@ -81,7 +90,9 @@ pub fn Pool.submit(
   }
 
   if path.is_empty() { fail EmptyPath {} }
-  @held.push(Report.new(value, contributor, path, wait else @policy.wait, @next_round(now)))
+  arrival = Report.new(value, contributor, path, wait else @policy.wait, @next_round(now))
+  @crc = @crc.map(crc => checksum.add_report(crc, arrival))
+  @held.push(arrival)
 }
 
 // Runs the latest round that's due, unless it has been run, and returns a batch for each category
@@ -131,6 +142,7 @@ pub fn Pool.release(edit self, now: Moment, random_below: fn(Int) -> Int) -> Lis
   // What it released is gone, the rest has only aged, and each discard is counted.
   claim has_run or identical(@held, unreleased.filter_map(report => report.aged(due)))
   claim has_run or @held.size + @discarded_count == unreleased.size + old @discarded_count
+  claim has_run or @crc is not none
 
   round = now.round_down(@policy.interval)
   if @last_round is some(last) and round <= last { return [] }
@@ -148,6 +160,7 @@ pub fn Pool.release(edit self, now: Moment, random_below: fn(Int) -> Int) -> Lis
   @held = @held.filter_map(report => report.aged(round))
   @discarded_count += unreleased_count - @held.size
   @last_round = round
+  @crc = checksum_of(@policy, @last_round, @discarded_count, @held)
   batches
 }
 
@@ -166,6 +179,26 @@ pub fn Pool.next_round(self, now: Moment) -> Moment {
 
 // How many values are waiting. This is for the operator: watching it change shows when they arrive.
 pub fn Pool.held_count(self) -> Size { @held.size }
+
+fn checksum_of<T: Owned + Copy>(
+  policy: Policy,
+  last_round: Moment?,
+  discarded_count: Size,
+  held: [Report<T>],
+) -> u32 {
+  var sum: u32 = 0
+  for number in [
+    policy.min_contributors,
+    policy.wait.micros(),
+    policy.interval.micros(),
+    discarded_count,
+  ] {
+    sum = checksum.add_number(sum, number)
+  }
+
+  if last_round is some(round) { sum = checksum.add_number(sum, round.micros()) }
+  checksum.add_reports(sum, held)
+}
 
 // These two are for proved.stet, which can't see the pool's reports.
 

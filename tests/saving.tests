@@ -1,6 +1,6 @@
 import bytes { Bytes }
 import codec
-import company { Policy, Pool }
+import company { Batch, Policy, Pool }
 import random
 import ./histories { History, Step }
 
@@ -9,16 +9,16 @@ data Answer is Bytes { stars: Int, comment: Text }
 fn at(time: Duration) -> Moment { Moment.epoch() + time }
 
 // Ann's answer has moved up to Acme, and Bob's is still in Sales.
-fn saved_pool() -> List<u8> {
+fn small_pool() -> Pool<Answer> {
   var pool = Pool<Answer>.new(Policy { min_contributors: 2, wait: 2h, interval: 1h })
   pool.submit(Answer { stars: 2, comment: "too loud" }, "ann", ["Legal", "Acme"], at(5m))
   pool.submit(Answer { stars: 5, comment: "fine" }, "bob", ["Sales", "Acme"], at(65m))
   _ = pool.release(at(3h), _ => 0)
-  bytes.encode(pool)
+  pool
 }
 
 test "a restored pool carries on with its waits where they were" {
-  var pool = try bytes.try_decode<Pool<Answer>>(saved_pool())
+  var pool = try bytes.try_decode<Pool<Answer>>(bytes.encode(small_pool()))
   expect pool.next_round(at(0s)) == at(4h)
   expect pool.release(at(4h), _ => 0) == []
   batches = pool.release(at(5h), _ => 0)
@@ -63,6 +63,13 @@ const busy_pool_as_saved: List<Text> = [
     465365617263684441636d651c004827ad011c004827ad0100820d62f8a3054043626f621c0034e2300462455361
     6c65734441636d6501
     """,
+  """
+    85911efd25bf340fa0c3f51c0034e230041b6a9c91c083a54b59618ec51b00a493d6021c00904e5a03a3074d19ab
+    1c447c949183a18ec5b1c91b00a493d61c0034e2300401820d62f8a30248746f6f206c6f756443616e6e1c00904e
+    5a0362465365617263684441636d651b00a493d61c0034e2300401820d62f8a30348746f6f206c6f756443616e6e
+    1c00904e5a0362465365617263684441636d651c004827ad011c004827ad0100820d62f8a3054043626f621c0034
+    e23004624553616c65734441636d6501
+    """,
 ]
 
 test "a pool that was saved by this version or an earlier one carries on" {
@@ -87,13 +94,47 @@ test "a saved pool has no trace of what was discarded or released" {
   for word in words { expect not bytes.encode(pool).contains(word) }
 }
 
-test "a damaged pool is refused, or runs without a panic" (position: u8, byte: u8) {
-  var saved = saved_pool()
-  saved[Int(position) % saved.size] = byte
-  var pool = bytes.try_decode<Pool<Answer>>(saved) else return
-  for hour in 4..10 {
-    for batch in pool.release(at(hour * 1h), _ => 0) {
-      expect batch.values.size >= pool.policy.min_contributors
+// Runs a restored pool until long after its waits are over. In both of the pools above, only Ann
+// and Bob together are enough people, and they only meet in Acme, at the hour that's given. `stars`
+// are their answers, of which the damage may have changed one.
+fn expect_one_batch(take pool: Pool<Answer>, hour: Int, stars: [Int]) {
+  var batches = List<Batch<Answer>>()
+  for now in 0..20 { batches.append(pool.release(at(now * 1h), _ => 0)) }
+  expect batches.size == 1 and batches[0].category == ["Acme"]
+  expect batches[0].released_at == at(hour * 1h)
+
+  released = batches[0].values.map(answer => answer.stars)
+  expect released.size == stars.size and stars.count(given => not released.has(given)) <= 1
+}
+
+fn try_every_changed_byte(sound: Pool<Answer>, hour: Int, stars: [Int]) {
+  saved = bytes.encode(sound)
+  for position in 0..saved.size {
+    var damaged = copy saved
+    for byte in 0..256 {
+      damaged[position] = u8(byte)
+      pool = bytes.try_decode<Pool<Answer>>(damaged) else continue
+      expect pool.policy == sound.policy and pool.discarded_count == sound.discarded_count
+      expect pool.next_round(at(0s)) == sound.next_round(at(0s))
+      expect_one_batch(pool, hour, stars)
     }
   }
+}
+
+test "a damaged pool is refused, or keeps its contributors and their waits" {
+  try_every_changed_byte(small_pool(), 5, [2, 5])
+  try_every_changed_byte(busy_pool(), 8, [2, 3, 5])
+}
+
+test "a damaged name doesn't make a lone writer count twice" {
+  var pool = Pool<Int>.new(Policy { min_contributors: 2, wait: 2h, interval: 1h })
+  for value in [1, 2] { pool.submit(value, "ann", ["Legal"], at(5m)) }
+  var saved = bytes.encode(pool)
+  saved[try saved.find_bytes("ann")] = 'A'
+  expect bytes.try_decode<Pool<Int>>(saved) is none
+}
+
+test "a saved pool that's cut short is refused" {
+  saved = bytes.encode(busy_pool())
+  for size in 0..saved.size { expect bytes.try_decode<Pool<Answer>>(saved[..size]) is none }
 }

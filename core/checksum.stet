@@ -1,0 +1,34 @@
+// A checksum of all that decides when a value is released, so that a saved pool is refused if that
+// was damaged. One changed letter in a name would otherwise make a lone writer count twice.
+//
+// It leaves out the values, whose type is the user's and may gain fields after a pool is saved.
+// Saved pools hold this checksum, so it mustn't change.
+
+import crc { crc32c }
+import ./report { Report }
+
+pub fn add_number(earlier: u32, number: Int) -> u32 { crc32c(earlier, u64.wrap(number).le_bytes()) }
+
+fn add_text(earlier: u32, text: Str) -> u32 { crc32c(add_number(earlier, text.size), text) }
+
+pub fn add_report<T: Owned + Copy>(earlier: u32, report: Report<T>) -> u32 {
+  var sum = add_text(earlier, report.contributor)
+  for number in [
+    report.wait.micros(),
+    report.joined.micros(),
+    report.since.micros(),
+    report.level,
+    report.path.size,
+  ] {
+    sum = add_number(sum, number)
+  }
+
+  for name in report.path { sum = add_text(sum, name) }
+  sum
+}
+
+pub fn add_reports<T: Owned + Copy>(earlier: u32, reports: [Report<T>]) -> u32 {
+  var sum = earlier
+  for report in reports { sum = add_report(sum, report) }
+  sum
+}
