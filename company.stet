@@ -5,9 +5,10 @@
 pub module
 
 import bytes { Bytes }
-import ./core/batch as batching { is_batch_of, is_in_full_category }
+import ./core/batch as batching { are_shuffled, is_batch_of, is_in_full_category }
 import ./core/checksum
 import ./core/report { Report, contributor_count, repeats_count_once, waiting_in }
+import ./core/shuffle { drawn }
 
 // The values of one category, in a shuffled order, and the round that released them.
 pub type Batch<T: Owned + Copy> = batching.Batch<T>
@@ -110,7 +111,10 @@ pub fn Pool.release(edit self, now: Moment, random_below: fn(Int) -> Int) -> Lis
   // A batch has exactly the values of its category, from enough different contributors.
   claim every batch in result { is_batch_of(batch, before, due, needed) }
 
-  // Each of those values has waited in full for each narrower category on its path.
+  // Its order is the one that the supplied numbers choose, whatever its size.
+  claim are_shuffled(result, before, due, drawn())
+
+  // Each of its values has waited in full for each narrower category on its path.
   claim every batch in result {
     every report in waiting_in(before, batch.category, due) {
       batch.released_at.micros() - report.joined.micros()

@@ -1,7 +1,7 @@
 // Turns the reports of each full category into a batch. This is the only way out for a value.
 
 import ./report { Category, Report, contributor_count, has_company, waiting_in }
-import ./shuffle { shuffle }
+import ./shuffle { Draw, drawn, is_shuffle, shuffle }
 
 // The values of one category, released together. It has no place for a contributor or an arrival.
 pub data Batch<T: Owned + Copy> { category: Category, released_at: Moment, values: List<T> }
@@ -13,6 +13,7 @@ pub fn full_batches<T: Owned + Copy>(
   random_below: fn(Int) -> Int,
 ) -> List<Batch<T>> {
   claim every batch in result { is_batch_of(batch, reports, round, needed) }
+  claim are_shuffled(result, reports, round, drawn())
   claim every report in reports {
     if is_in_full_category(report, reports, round, needed) {
       any batch in result { batch.category == report.path[report.level..] }
@@ -28,11 +29,21 @@ pub fn full_batches<T: Owned + Copy>(
   var batches = List<Batch<T>>()
   for at, category in categories {
     invariant batches.size == at and every i, batch in batches { batch.category == categories[i] }
+    invariant are_shuffled(batches, reports, round, drawn())
 
+    spec earlier_batches = batches
+    spec earlier_draws = drawn()
     var values = groups[category].map(report => report.value)
     shuffle(edit values, random_below)
     prove is_permutation(values, waiting_in(reports, category, round).map(report => report.value))
     batches.push(Batch { category, released_at: round, values })
+    prove identical(batches[..at], earlier_batches)
+    prove identical(drawn()[..earlier_draws.size], earlier_draws)
+    prove is_shuffle(
+      batches[at].values,
+      waiting_in(reports, category, round).map(report => report.value),
+      drawn()[earlier_draws.size..],
+    )
   }
 
   batches
@@ -96,6 +107,21 @@ pub spec fn is_batch_of<T: Owned + Copy>(
   batch.released_at == round
     and contributor_count(sources) >= needed
     and is_permutation(batch.values, sources.map(report => report.value))
+}
+
+// Each batch in turn was shuffled by draws of its own, and none is left over.
+pub spec fn are_shuffled<T: Owned + Copy>(
+  batches: [Batch<T>],
+  reports: [Report<T>],
+  round: Moment,
+  draws: [Draw],
+) -> Bool {
+  last = batches.last() else return draws.is_empty()
+  arrivals = waiting_in(reports, last.category, round).map(report => report.value)
+  start = draws.size - max(arrivals.size - 1, 0)
+  start >= 0
+    and is_shuffle(last.values, arrivals, draws[start..])
+    and are_shuffled(batches[..batches.size - 1], reports, round, draws[..start])
 }
 
 pub spec fn is_in_full_category<T: Owned + Copy>(
