@@ -2,6 +2,7 @@
 // here for its proofs, and the package's users can't import it.
 
 import ./company { Batch, Period, Policy, Pool }
+import ./core/fairness
 import ./core/report { Report, contributor_count }
 
 // No list of suspects that's shorter than the count can account for all of the reports.
@@ -70,5 +71,7 @@ pub fn prove_for_each_type(policy: Policy) {
 // Name every law here. Each is proved for all of its arguments, and not just for these.
 fn prove_for<T: Owned + Copy>(policy: Policy) {
   proof no_smaller_group_wrote_it<T>([], [])
+  proof fairness.every_order_can_be_drawn<T>([], [])
+  proof fairness.no_order_is_drawn_twice<T>([], [], [], [])
   _ = write_alone<T>(policy, "", [])
 }

@@ -42,13 +42,13 @@ pub spec fn is_shuffle<T: Exact>(order: [T], items: [T], draws: [Draw]) -> Bool 
 }
 
 // The first draw chose among `size` items, and each later one among one fewer.
-spec fn counts_down(draws: [Draw], size: Int) -> Bool {
+pub spec fn counts_down(draws: [Draw], size: Int) -> Bool {
   every i, picked in draws { picked.limit == size - i }
 }
 
 // The first draw chooses the last item, the second chooses the one before it, and so on.
-spec fn shuffled<T: Exact>(items: [T], draws: [Draw]) -> [T] {
-  claim result.size == items.size
+pub spec fn shuffled<T: Exact>(items: [T], draws: [Draw]) -> [T] {
+  claim result.size == items.size and is_permutation(result, items)
 
   picked = draws.last() else return items
   place = items.size - draws.size
