@@ -5,9 +5,9 @@
 pub module
 
 import bytes { Bytes }
-import ./core/batch as batching { are_shuffled, is_batch_of, is_in_full_category }
+import ./core/batch as batching { are_shuffled, is_batch_of, is_in_full_category, left_by }
 import ./core/checksum
-import ./core/report { Report, contributor_count, repeats_count_once, waiting_in }
+import ./core/report { Report, all_aged, contributor_count, repeats_count_once, waiting_in }
 import ./core/shuffle { drawn }
 
 // The values of one category, in a shuffled order, and the round that released them.
@@ -106,7 +106,7 @@ pub fn Pool.release(edit self, now: Moment, random_below: fn(Int) -> Int) -> Lis
   spec due = now.round_down((old @policy).interval)
   spec needed = (old @policy).min_contributors
   spec has_run = old @last_round is some(previous) and due <= previous
-  spec unreleased = before.filter(report => not is_in_full_category(report, before, due, needed))
+  spec unreleased = left_by(before, due, needed)
 
   // A batch has exactly the values of its category, from enough different contributors.
   claim every batch in result { is_batch_of(batch, before, due, needed) }
@@ -144,7 +144,7 @@ pub fn Pool.release(edit self, now: Moment, random_below: fn(Int) -> Int) -> Lis
   }
 
   // What it released is gone, the rest has only aged, and each discard is counted.
-  claim has_run or identical(@held, unreleased.filter_map(report => report.aged(due)))
+  claim has_run or identical(@held, all_aged(unreleased, due))
   claim has_run or @held.size + @discarded_count == unreleased.size + old @discarded_count
   claim has_run or @crc is not none
 
@@ -204,7 +204,11 @@ fn checksum_of<T: Owned + Copy>(
   checksum.add_reports(sum, held)
 }
 
-// These two are for proved.stet, which can't see the pool's reports.
+// These are for proved.stet, which can't see the pool's fields.
+
+internal spec fn Pool.reports(self) -> [Report<T>] { @held }
+
+internal spec fn Pool.latest_round(self) -> Moment? { @last_round }
 
 internal spec fn Pool.is_all_from(self, author: Text) -> Bool {
   every report in @held { report.contributor == author }

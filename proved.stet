@@ -2,8 +2,11 @@
 // here for its proofs, and the package's users can't import it.
 
 import ./company { Batch, Period, Policy, Pool }
+import ./core/batch { left_by }
 import ./core/fairness
-import ./core/report { Report, contributor_count }
+import ./core/likeness { are_alike, have_same_numbers, is_renaming }
+import ./core/report { Report, all_aged, contributor_count }
+import ./core/shuffle { drawn }
 
 // No list of suspects that's shorter than the count can account for all of the reports.
 proof fn no_smaller_group_wrote_it<T: Owned + Copy>(reports: [Report<T>], suspects: [Text]) {
@@ -55,6 +58,135 @@ fn write_alone<T: Owned + Copy>(policy: Policy, author: Text, calls: [Call<T>]) 
   published
 }
 
+// A submission, and the other time in the same interval at which it might have come.
+data Arrival<T: Owned + Copy> {
+  value: T,
+  contributor: Text,
+  path: List<Text>,
+  wait: Period?,
+  time: Moment,
+  other_time: Moment,
+}
+
+type Event<T: Owned + Copy> = submit(Arrival<T>) | release(Moment)
+
+spec fn Arrival.stays_in_interval(self, interval: Period) -> Bool {
+  @time.micros().floor_div(interval.micros()) == @other_time.micros().floor_div(interval.micros())
+}
+
+// What's released doesn't say who wrote it or when. This plays any history twice, the second time
+// under other names and at other times in the same intervals. `release_both` compares each round.
+fn play_twice<T: Owned + Copy>(
+  policy: Policy,
+  aliases: Map<Text, Text>,
+  events: [Event<T>],
+) -> (Pool<T>, Pool<T>) {
+  proved require is_renaming(aliases)
+  proved require every event in events {
+    if event is :submit(arrival) {
+      aliases.has(arrival.contributor) and arrival.stays_in_interval(policy.interval)
+    }
+  }
+
+  claim differ_only_in_names(result.0, result.1, aliases)
+
+  var a = Pool<T>.new(policy), b = Pool<T>.new(policy)
+  for event in events {
+    invariant a.policy == policy and differ_only_in_names(a, b, aliases)
+
+    match event {
+      :submit(arrival) => submit_to_both(edit a, edit b, aliases, arrival)
+      :release(now) => _ = release_both(edit a, edit b, aliases, now)
+    }
+  }
+
+  (a, b)
+}
+
+fn submit_to_both<T: Owned + Copy>(
+  edit a: Pool<T>,
+  edit b: Pool<T>,
+  aliases: Map<Text, Text>,
+  arrival: Arrival<T>,
+) {
+  proved require differ_only_in_names(a, b, aliases), aliases.has(arrival.contributor)
+  proved require arrival.stays_in_interval(a.policy.interval)
+
+  claim differ_only_in_names(a, b, aliases) and a.policy == old a.policy
+
+  Arrival { value, contributor, path, wait, time, other_time } = arrival
+  prove a.next_round(time) == b.next_round(other_time)
+  a.submit(value, contributor, path, time, wait) catch _ {}
+  b.submit(value, aliases[contributor], path, other_time, wait) catch _ {}
+}
+
+// Given the same numbers, the two pools release the same batches, in the same order.
+fn release_both<T: Owned + Copy>(
+  edit a: Pool<T>,
+  edit b: Pool<T>,
+  aliases: Map<Text, Text>,
+  now: Moment,
+) -> (List<Batch<T>>, List<Batch<T>>) {
+  proved require is_renaming(aliases), differ_only_in_names(a, b, aliases)
+
+  claim if both_drew_the_same() { identical(result.0, result.1) }
+  claim differ_only_in_names(a, b, aliases) and a.policy == old a.policy
+
+  spec in_a = a.reports()
+  spec in_b = b.reports()
+  spec round = now.round_down(a.policy.interval)
+  spec needed = a.policy.min_contributors
+  spec has_run = a.latest_round() is some(previous) and round <= previous
+
+  from_a = a.release(now, sides => Dice.roll(sides))
+  spec draws_a = drawn()
+  from_b = b.release(now, sides => Dice.roll(sides))
+  spec draws_b = drawn()[draws_a.size..]
+
+  proof if has_run {
+    prove identical(a, old a) and identical(b, old b)
+    prove differ_only_in_names(a, b, aliases)
+  } else {
+    prove identical(a.reports(), all_aged(left_by(in_a, round, needed), round))
+    prove identical(b.reports(), all_aged(left_by(in_b, round, needed), round))
+    likeness.the_same_are_left(in_a, in_b, aliases, round, needed)
+    likeness.they_age_alike(
+      left_by(in_a, round, needed),
+      left_by(in_b, round, needed),
+      aliases,
+      round,
+    )
+    prove are_alike(a.reports(), b.reports(), aliases)
+    prove a.discarded_count == b.discarded_count
+  }
+
+  // The claim about the pools isn't proved if its steps share a block with these, about draws.
+  proof if not has_run {
+    likeness.categories_agree(in_a, in_b, aliases, round, needed, from_a, from_b)
+    likeness.orders_agree(in_a, in_b, aliases, round, from_a, from_b, draws_a, draws_b)
+  }
+
+  // Each pool made half of the draws.
+  prove draws_a.size == draws_b.size
+  (from_a, from_b)
+}
+
+spec fn both_drew_the_same() -> Bool {
+  half = drawn().size / 2
+  have_same_numbers(drawn()[..half], drawn()[half..])
+}
+
+spec fn differ_only_in_names<T: Owned + Copy>(
+  a: Pool<T>,
+  b: Pool<T>,
+  aliases: Map<Text, Text>,
+) -> Bool {
+  a.policy == b.policy
+    and a.latest_round() == b.latest_round()
+    and a.discarded_count == b.discarded_count
+    and are_alike(a.reports(), b.reports(), aliases)
+}
+
 // Types that a user might have. One has a float, which needn't equal itself, and a Map, whose order
 // `==` ignores. The other's values can't be told apart at all.
 type Answer = skipped | score(F64) | choices(Map<Text, Int>, Text?)
@@ -74,4 +206,5 @@ fn prove_for<T: Owned + Copy>(policy: Policy) {
   proof fairness.every_order_can_be_drawn<T>([], [])
   proof fairness.no_order_is_drawn_twice<T>([], [], [], [])
   _ = write_alone<T>(policy, "", [])
+  _ = play_twice<T>(policy, Map(), [])
 }

@@ -134,6 +134,15 @@ pub spec fn is_in_full_category<T: Owned + Copy>(
     and contributor_count(waiting_in(reports, report.path[report.level..], round)) >= needed
 }
 
+// The reports that a round doesn't release.
+pub spec fn left_by<T: Owned + Copy>(
+  reports: [Report<T>],
+  round: Moment,
+  needed: Int,
+) -> [Report<T>] {
+  reports.filter(report => not is_in_full_category(report, reports, round, needed))
+}
+
 proof fn waiting_in_two_steps<T: Owned + Copy>(
   reports: [Report<T>],
   category: [Text],

@@ -5,14 +5,16 @@ import ./shuffle { Draw, counts_down, is_shuffle, shuffled }
 
 pub proof fn every_order_can_be_drawn<T: Owned + Copy>(items: [T], order: [T]) {
   require is_permutation(order, items)
+  require items.size <= Int.max_value()  // Only a proof's lists can be longer.
 
   claim is_shuffle(order, items, draws_toward(order, items, items.size - 1))
 
   permutation_size(order, items)
   if not items.is_empty() {
     draws_settle_the_end(order, items, items.size - 1)
-    spec reached = shuffled(items, draws_toward(order, items, items.size - 1))
-    wanted_item_is_left(order, reached, 0)
+    spec draws = draws_toward(order, items, items.size - 1)
+    shuffling_keeps_the_items(items, draws)
+    wanted_item_is_left(order, shuffled(items, draws), 0)
   }
 }
 
@@ -55,6 +57,12 @@ spec fn draws_toward<T: Owned + Copy>(order: [T], items: [T], count: Int) -> [Dr
   earlier + [Draw { limit: place + 1, number }]
 }
 
+proof fn shuffling_keeps_the_items<T: Exact>(items: [T], draws: [Draw]) {
+  claim is_permutation(shuffled(items, draws), items)
+
+  if not draws.is_empty() { shuffling_keeps_the_items(items, draws[..draws.size - 1]) }
+}
+
 proof fn draws_settle_the_end<T: Owned + Copy>(order: [T], items: [T], count: Int) {
   require is_permutation(order, items), order.size == items.size <= Int.max_value()
   require 0 <= count < items.size
@@ -66,6 +74,7 @@ proof fn draws_settle_the_end<T: Owned + Copy>(order: [T], items: [T], count: In
   if count > 0 {
     spec earlier = draws_toward(order, items, count - 1)
     draws_settle_the_end(order, items, count - 1)
+    shuffling_keeps_the_items(items, earlier)
     wanted_item_is_left(order, shuffled(items, earlier), items.size - count)
     prove draws[..count - 1] == earlier
   }
@@ -110,6 +119,7 @@ proof fn the_end_shows_the_draws<T: Owned + Copy>(items: [T], a: [Draw], b: [Dra
     spec before = shuffled(items, a[..last])
     prove identical(shuffled(items, a)[items.size - a.size], before[a[last].number])
     prove identical(shuffled(items, b)[items.size - a.size], before[b[last].number])
+    shuffling_keeps_the_items(items, a[..last])
     each_item_has_one_place(items, before, a[last].number, b[last].number)
     prove a[last] == b[last]
   }

@@ -99,6 +99,11 @@ pub spec fn waiting_in<T: Owned + Copy>(
   reports.filter(report => report.since <= round and report.path[report.level..] == category)
 }
 
+// `aged` has claims of its own, which say what this is.
+pub spec fn all_aged<T: Owned + Copy>(reports: [Report<T>], round: Moment) -> [Report<T>] {
+  reports.filter_map(report => report.aged(round))
+}
+
 pub proof fn repeats_count_once<T: Owned + Copy>(reports: [Report<T>], author: Text) {
   require every report in reports { report.contributor == author }
 

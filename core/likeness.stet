@@ -1,0 +1,238 @@
+// Lemmas about two lists of reports that differ only in their contributors' names: a round does the
+// same to both. None of this is ever run.
+
+import ./batch { Batch, are_shuffled, is_batch_of, is_in_full_category, left_by }
+import ./report { Report, all_aged, contributor_count, waiting_in }
+import ./shuffle { Draw }
+
+// Gives each contributor another name, and no two of them the same one.
+pub spec fn is_renaming(aliases: Map<Text, Text>) -> Bool {
+  every name, alias in aliases {
+    every other, other_alias in aliases { (name == other) == (alias == other_alias) }
+  }
+}
+
+spec fn is_like<T: Owned + Copy>(a: Report<T>, b: Report<T>, aliases: Map<Text, Text>) -> Bool {
+  aliases.get(a.contributor) == b.contributor
+    and identical(a.value, b.value)
+    and a.path == b.path
+    and a.wait == b.wait
+    and a.joined == b.joined
+    and a.level == b.level
+    and a.since == b.since
+}
+
+pub spec fn are_alike<T: Owned + Copy>(
+  a: [Report<T>],
+  b: [Report<T>],
+  aliases: Map<Text, Text>,
+) -> Bool {
+  a.size == b.size and every i in 0..a.size { is_like(a[i], b[i], aliases) }
+}
+
+// Two runs were given the same numbers, for as long as they both asked for more.
+pub spec fn have_same_numbers(a: [Draw], b: [Draw]) -> Bool {
+  every i in 0..min(a.size, b.size) { a[i].number == b[i].number }
+}
+
+pub proof fn the_same_are_left<T: Owned + Copy>(
+  a: [Report<T>],
+  b: [Report<T>],
+  aliases: Map<Text, Text>,
+  round: Moment,
+  needed: Int,
+) {
+  require is_renaming(aliases), are_alike(a, b, aliases)
+
+  claim are_alike(left_by(a, round, needed), left_by(b, round, needed), aliases)
+
+  prove every i in 0..a.size {
+    is_in_full_category(a[i], a, round, needed) == is_in_full_category(b[i], b, round, needed)
+  } by {
+    the_same_are_waiting(a, b, aliases, a[i].path[a[i].level..], round)
+  }
+
+  filters_agree(
+    a,
+    b,
+    aliases,
+    report => not is_in_full_category(report, a, round, needed),
+    report => not is_in_full_category(report, b, round, needed),
+  )
+}
+
+pub proof fn they_age_alike<T: Owned + Copy>(
+  a: [Report<T>],
+  b: [Report<T>],
+  aliases: Map<Text, Text>,
+  round: Moment,
+) {
+  require are_alike(a, b, aliases)
+
+  claim are_alike(all_aged(a, round), all_aged(b, round), aliases)
+
+  if not a.is_empty() {
+    they_age_alike(a[..a.size - 1], b[..b.size - 1], aliases, round)
+  }
+}
+
+proof fn the_same_are_waiting<T: Owned + Copy>(
+  a: [Report<T>],
+  b: [Report<T>],
+  aliases: Map<Text, Text>,
+  category: [Text],
+  round: Moment,
+) {
+  require is_renaming(aliases), are_alike(a, b, aliases)
+
+  spec in_a = waiting_in(a, category, round)
+  spec in_b = waiting_in(b, category, round)
+
+  claim contributor_count(in_a) == contributor_count(in_b)
+  claim identical(in_a.map(report => report.value), in_b.map(report => report.value))
+
+  filters_agree(
+    a,
+    b,
+    aliases,
+    report => report.since <= round and report.path[report.level..] == category,
+    report => report.since <= round and report.path[report.level..] == category,
+  )
+  counts_agree(in_a, in_b, aliases)
+}
+
+proof fn filters_agree<T: Owned + Copy>(
+  a: [Report<T>],
+  b: [Report<T>],
+  aliases: Map<Text, Text>,
+  in_a: fn(Report<T>) -> Bool,
+  in_b: fn(Report<T>) -> Bool,
+) {
+  require are_alike(a, b, aliases), every i in 0..a.size { in_a(a[i]) == in_b(b[i]) }
+
+  claim are_alike(a.filter(in_a), b.filter(in_b), aliases)
+
+  if not a.is_empty() {
+    filters_agree(a[..a.size - 1], b[..b.size - 1], aliases, in_a, in_b)
+  }
+}
+
+proof fn counts_agree<T: Owned + Copy>(a: [Report<T>], b: [Report<T>], aliases: Map<Text, Text>) {
+  require is_renaming(aliases), are_alike(a, b, aliases)
+
+  claim contributor_count(a) == contributor_count(b)
+
+  if not a.is_empty() {
+    spec last = a.size - 1
+    counts_agree(a[..last], b[..last], aliases)
+    prove every i in 0..last {
+      (a[i].contributor == a[last].contributor) == (b[i].contributor == b[last].contributor)
+    }
+  }
+}
+
+// All that `Pool.release` claims of the batches of a round that it runs.
+pub spec fn is_output<T: Owned + Copy>(
+  batches: [Batch<T>],
+  reports: [Report<T>],
+  round: Moment,
+  needed: Int,
+) -> Bool {
+  (every batch in batches { is_batch_of(batch, reports, round, needed) })
+    and (every report in reports {
+      if is_in_full_category(report, reports, round, needed) {
+        any batch in batches { batch.category == report.path[report.level..] }
+      }
+    })
+    and every j in 0..batches.size {
+      every i in 0..j { batches[i].category < batches[j].category }
+    }
+}
+
+pub proof fn categories_agree<T: Owned + Copy>(
+  a: [Report<T>],
+  b: [Report<T>],
+  aliases: Map<Text, Text>,
+  round: Moment,
+  needed: Int,
+  from_a: [Batch<T>],
+  from_b: [Batch<T>],
+) {
+  require is_renaming(aliases), are_alike(a, b, aliases), needed >= 1
+  require is_output(from_a, a, round, needed), is_output(from_b, b, round, needed)
+
+  spec in_a = from_a.map(batch => batch.category)
+  spec in_b = from_b.map(batch => batch.category)
+
+  claim in_a == in_b
+
+  prove every category in in_a { in_b.has(category) } by {
+    the_same_are_waiting(a, b, aliases, category, round)
+    released_if_full(from_b, b, round, needed, category)
+  }
+
+  prove every category in in_b { in_a.has(category) } by {
+    the_same_are_waiting(a, b, aliases, category, round)
+    released_if_full(from_a, a, round, needed, category)
+  }
+
+  same_members_sorted(in_a, in_b, (x, y) => x < y)
+}
+
+proof fn released_if_full<T: Owned + Copy>(
+  batches: [Batch<T>],
+  reports: [Report<T>],
+  round: Moment,
+  needed: Int,
+  category: [Text],
+) {
+  require is_output(batches, reports, round, needed)
+  require contributor_count(waiting_in(reports, category, round)) >= needed >= 1
+
+  claim any batch in batches { batch.category == category }
+
+  prove waiting_in(reports, category, round).size > 0
+
+  spec first = waiting_in(reports, category, round)[0]
+  prove is_in_full_category(first, reports, round, needed)
+}
+
+pub proof fn orders_agree<T: Owned + Copy>(
+  a: [Report<T>],
+  b: [Report<T>],
+  aliases: Map<Text, Text>,
+  round: Moment,
+  from_a: [Batch<T>],
+  from_b: [Batch<T>],
+  draws_a: [Draw],
+  draws_b: [Draw],
+) {
+  require is_renaming(aliases), are_alike(a, b, aliases)
+  require from_a.size == from_b.size,
+    every i in 0..from_a.size { from_a[i].category == from_b[i].category }
+  require are_shuffled(from_a, a, round, draws_a), are_shuffled(from_b, b, round, draws_b)
+
+  claim draws_a.size == draws_b.size
+  claim if have_same_numbers(draws_a, draws_b) {
+    every i in 0..from_a.size { identical(from_a[i].values, from_b[i].values) }
+  }
+
+  if not from_a.is_empty() {
+    spec last = from_a.size - 1
+    spec count = max(waiting_in(a, from_a[last].category, round).size - 1, 0)
+    the_same_are_waiting(a, b, aliases, from_a[last].category, round)
+    orders_agree(
+      a,
+      b,
+      aliases,
+      round,
+      from_a[..last],
+      from_b[..last],
+      draws_a[..draws_a.size - count],
+      draws_b[..draws_b.size - count],
+    )
+    prove if have_same_numbers(draws_a, draws_b) {
+      draws_a[draws_a.size - count..] == draws_b[draws_b.size - count..]
+    }
+  }
+}
