@@ -1,6 +1,7 @@
 // The harms that must never happen, worded without the rules that prevent them. This file is only
 // here for its proofs, and the package's users can't import it.
 
+import bytes { Bytes }
 import ./company { Batch, Period, Policy, Pool }
 import ./core/batch { left_by }
 import ./core/fairness
@@ -187,10 +188,27 @@ spec fn differ_only_in_names<T: Owned + Copy>(
     and are_alike(a.reports(), b.reports(), aliases)
 }
 
+// A round asks the user's randomness once for each draw, and draws only what it was told.
+fn uses_the_supplied_numbers<T: Owned + Copy>(edit pool: Pool<T>, now: Moment) {
+  claim if succeeds { Dice.roll.calls.size == shuffle.draw.calls.size }
+  claim not any shuffle.draw(limit) returned picked {
+    not any Dice.roll(sides) returned number { sides == limit and number == picked.number }
+  }
+
+  _ = pool.release(now, sides => Dice.roll(sides))
+}
+
+// Any pool that's saved can be restored, and is then just as it was.
+fn save_and_restore<T: Owned + Copy + Bytes<bytes.Anywhere>>(pool: Pool<T>) -> Pool<T>? {
+  claim result is some(restored) and identical(restored, pool)
+
+  bytes.try_decode<Pool<T>>(bytes.encode(pool))
+}
+
 // Types that a user might have. One has a float, which needn't equal itself, and a Map, whose order
 // `==` ignores. The other's values can't be told apart at all.
 type Answer = skipped | score(F64) | choices(Map<Text, Int>, Text?)
-data Signature {}
+data Signature is Bytes {}
 
 // Stet proves generic code for each type that it's called with, so this chooses the types.
 pub fn prove_for_each_type(policy: Policy) {
@@ -198,6 +216,11 @@ pub fn prove_for_each_type(policy: Policy) {
   prove_for<Int>(policy)
   prove_for<Answer>(policy)
   prove_for<Signature>(policy)
+
+  // The prover can't follow the checksum through a copy of a Map, so saving one is only tested.
+  _ = save_and_restore(Pool<Text>.new(policy))
+  _ = save_and_restore(Pool<Int>.new(policy))
+  _ = save_and_restore(Pool<Signature>.new(policy))
 }
 
 // Name every law here. Each is proved for all of its arguments, and not just for these.
@@ -207,4 +230,6 @@ fn prove_for<T: Owned + Copy>(policy: Policy) {
   proof fairness.no_order_is_drawn_twice<T>([], [], [], [])
   _ = write_alone<T>(policy, "", [])
   _ = play_twice<T>(policy, Map(), [])
+  var pool = Pool<T>.new(policy)
+  uses_the_supplied_numbers(edit pool, Moment.epoch())
 }

@@ -41,6 +41,15 @@ test "restarts make no difference to a history" (seed: Int) {
   }
 }
 
+data Form is Bytes { ratings: Map<Text, Int>, remark: Text?, photo: List<u8> }
+
+test "values of a user's own type come back from a save as they went in" (forms: List<Form>) {
+  var pool = Pool<Form>.new(Policy { min_contributors: 1, wait: 1h, interval: 1h })
+  for form in forms { pool.submit(form, "ann", ["Acme"], at(5m)) }
+  var restored = try bytes.try_decode<Pool<Form>>(bytes.encode(pool))
+  expect restored.release(at(1h), _ => 0) == pool.release(at(1h), _ => 0)
+}
+
 // It has discarded Eve's answer. Ann's two have moved up to Acme, and Bob has a wait of his own.
 fn busy_pool() -> Pool<Answer> {
   var pool = Pool<Answer>.new(Policy { min_contributors: 2, wait: 4h, interval: 1h })
