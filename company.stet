@@ -182,7 +182,11 @@ pub fn Pool.next_round(self, now: Moment) -> Moment {
 }
 
 // How many values are waiting. This is for the operator: watching it change shows when they arrive.
-pub fn Pool.held_count(self) -> Size { @held.size }
+pub fn Pool.held_count(self) -> Size {
+  claim result == @held.size
+
+  @held.size
+}
 
 fn checksum_of<T: Owned + Copy>(
   policy: Policy,

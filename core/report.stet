@@ -36,7 +36,11 @@ pub fn Report.new(
   Report { value, contributor, path, wait, joined, level: 0, since: joined }
 }
 
-pub fn Report.category(self) -> Category { copy @path[@level..] }
+pub fn Report.category(self) -> Category {
+  claim result == @path[@level..]
+
+  copy @path[@level..]
+}
 
 pub fn Report.takes_part(self, round: Moment) -> Bool { @since <= round }
 
