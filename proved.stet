@@ -10,7 +10,7 @@ import ./core/report { Report, all_aged, contributor_count }
 import ./core/shuffle { drawn }
 
 // No list of suspects that's shorter than the count can account for all of the reports.
-proof fn no_smaller_group_wrote_it<T: Owned + Copy>(reports: [Report<T>], suspects: [Text]) {
+pub proof fn no_smaller_group_wrote_it<T: Owned + Copy>(reports: [Report<T>], suspects: [Text]) {
   require every report in reports { suspects.has(report.contributor) }
 
   claim suspects.size >= contributor_count(reports)
@@ -93,6 +93,7 @@ fn play_twice<T: Owned + Copy>(
 
   var a = Pool<T>.new(policy), b = Pool<T>.new(policy)
   for event in events {
+    // This is what `release_both` needs, so its claim covers every round.
     invariant a.policy == policy and differ_only_in_names(a, b, aliases)
 
     match event {
@@ -116,6 +117,8 @@ fn submit_to_both<T: Owned + Copy>(
   claim differ_only_in_names(a, b, aliases) and a.policy == old a.policy
 
   Arrival { value, contributor, path, wait, time, other_time } = arrival
+
+  // Both times lead to the same round, which is all that a pool keeps of them.
   prove a.next_round(time) == b.next_round(other_time)
   a.submit(value, contributor, path, time, wait) catch _ {}
   b.submit(value, aliases[contributor], path, other_time, wait) catch _ {}
@@ -225,9 +228,13 @@ pub fn prove_for_each_type(policy: Policy) {
 
 // Name every law here. Each is proved for all of its arguments, and not just for these.
 fn prove_for<T: Owned + Copy>(policy: Policy) {
-  proof no_smaller_group_wrote_it<T>([], [])
-  proof fairness.every_order_can_be_drawn<T>([], [])
-  proof fairness.no_order_is_drawn_twice<T>([], [], [], [])
+  // No proof uses these steps, but without them the lemmas would only be proved for Int.
+  proof {
+    no_smaller_group_wrote_it<T>([], [])
+    fairness.every_order_can_be_drawn<T>([], [])
+    fairness.no_order_is_drawn_twice<T>([], [], [], [])
+  }
+
   _ = write_alone<T>(policy, "", [])
   _ = play_twice<T>(policy, Map(), [])
   var pool = Pool<T>.new(policy)

@@ -9,7 +9,6 @@ pub proof fn every_order_can_be_drawn<T: Owned + Copy>(items: [T], order: [T]) {
 
   claim is_shuffle(order, items, draws_toward(order, items, items.size - 1))
 
-  permutation_size(order, items)
   if not items.is_empty() {
     draws_settle_the_end(order, items, items.size - 1)
     spec draws = draws_toward(order, items, items.size - 1)
@@ -76,7 +75,6 @@ proof fn draws_settle_the_end<T: Owned + Copy>(order: [T], items: [T], count: In
     draws_settle_the_end(order, items, count - 1)
     shuffling_keeps_the_items(items, earlier)
     wanted_item_is_left(order, shuffled(items, earlier), items.size - count)
-    prove draws[..count - 1] == earlier
   }
 }
 
@@ -90,10 +88,6 @@ proof fn wanted_item_is_left<T: Exact>(order: [T], reached: [T], place: Int) {
   prove identical(reached[place + 1..], order[place + 1..])
   prove order.count_of(wanted)
     == order[..=place].count_of(wanted) + order[place + 1..].count_of(wanted)
-  prove reached.count_of(wanted)
-    == reached[..=place].count_of(wanted) + reached[place + 1..].count_of(wanted)
-  prove order[..=place].count_of(wanted) > 0
-  prove reached[..=place].count_of(wanted) > 0
 }
 
 proof fn the_end_shows_the_draws<T: Owned + Copy>(items: [T], a: [Draw], b: [Draw]) {
@@ -107,21 +101,12 @@ proof fn the_end_shows_the_draws<T: Owned + Copy>(items: [T], a: [Draw], b: [Dra
 
   if not a.is_empty() {
     spec last = a.size - 1
-    prove every i in items.size - last..items.size {
-      identical(shuffled(items, a)[i], shuffled(items, a[..last])[i])
-    }
-
-    prove every i in items.size - last..items.size {
-      identical(shuffled(items, b)[i], shuffled(items, b[..last])[i])
-    }
 
     the_end_shows_the_draws(items, a[..last], b[..last])
     spec before = shuffled(items, a[..last])
     prove identical(shuffled(items, a)[items.size - a.size], before[a[last].number])
-    prove identical(shuffled(items, b)[items.size - a.size], before[b[last].number])
     shuffling_keeps_the_items(items, a[..last])
     each_item_has_one_place(items, before, a[last].number, b[last].number)
-    prove a[last] == b[last]
   }
 }
 
@@ -132,10 +117,5 @@ proof fn each_item_has_one_place<T: Exact>(items: [T], order: [T], i: Int, j: In
   claim i == j
 
   spec item = order[i]
-  spec later = max(i, j)
   permutation_count_of(order, items, item)
-  prove order.count_of(item) <= 1
-  prove order.count_of(item) == order[..later].count_of(item) + order[later..].count_of(item)
-  prove order[later..].count_of(item) > 0
-  prove if i != j { order[..later].count_of(item) > 0 }
 }

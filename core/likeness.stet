@@ -192,9 +192,6 @@ proof fn released_if_full<T: Owned + Copy>(
   claim any batch in batches { batch.category == category }
 
   prove waiting_in(reports, category, round).size > 0
-
-  spec first = waiting_in(reports, category, round)[0]
-  prove is_in_full_category(first, reports, round, needed)
 }
 
 pub proof fn orders_agree<T: Owned + Copy>(
@@ -231,8 +228,5 @@ pub proof fn orders_agree<T: Owned + Copy>(
       draws_a[..draws_a.size - count],
       draws_b[..draws_b.size - count],
     )
-    prove if have_same_numbers(draws_a, draws_b) {
-      draws_a[draws_a.size - count..] == draws_b[draws_b.size - count..]
-    }
   }
 }

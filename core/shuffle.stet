@@ -14,9 +14,7 @@ pub fn shuffle<T>(edit items: [T], random_below: fn(Int) -> Int) {
     invariant drawn().size == max(items.size - last, 0) and counts_down(drawn(), items.size)
     invariant identical(items, shuffled(old items, drawn()))
 
-    spec earlier = drawn()
     picked = draw(last + 1, random_below)
-    prove drawn() == earlier + [picked]
     items.swap(picked.number, last)
   }
 }
