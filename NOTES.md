@@ -8,6 +8,8 @@
   applies afresh in each category of the path, including the last, before the value is discarded.
 - **Does a value that has moved up still count in the category that it left?** Here it doesn't. Nor
   does a value count toward a broader category that it hasn't reached.
+- **Should a pool that was saved with no checksum still be restored?** Here it is, so that an upgrade
+  loses nobody's value. But damage to such a pool can go unnoticed, and make one person count twice.
 
 ## Rules that must always hold
 1. My value is only released among those of enough different people, and nobody counts twice.
@@ -30,4 +32,6 @@
 - Two categories are the same only if all the categories above them are too. Paths may differ in
   length, and names are compared exactly. An empty name or contributor is one like any other.
 - `min_contributors` may be 1, which only delays and shuffles values.
+- Only the shuffle hides the order of `submit` calls. With the same random numbers, another order of
+  calls gives a batch another order.
 - Discards aren't in a round's output, since their timing would show when those values arrived.

@@ -54,6 +54,8 @@ every held value. With a million short comments, it takes one or two seconds and
 - **Supply unpredictable randomness.** Anyone who knows a seed can undo the shuffle, and learn the
   order of arrival.
 - **Publish only batches.** A saved pool says who wrote what, and the two counts show when.
+- **Keep a saved pool safe, and restore only the latest.** Its checksum catches accidents, but not
+  someone who edits it. An older copy would release its values again.
 - **Mind what the values say.** They're released as written, even if one is signed, or if everyone
   in a team gave the same answer.
 
@@ -67,13 +69,33 @@ every held value. With a million short comments, it takes one or two seconds and
   down to the interval, no round runs twice, and batches come sorted by category.
 - A round releases every full category once, and what it releases leaves the pool. Any other value
   stays, unless its wait in its last category has passed. Then it's discarded, and counted.
+- Every batch, of any size, is in the order that its own draws choose, and those are numbers that
+  `random_below` returned. Each order of different values comes from exactly one way to draw, so
+  fair draws favor none, whatever the order of arrival was.
+- Given the same random numbers, every round releases exactly the same if the contributors have
+  other names, or submit at other times in the same intervals, with the calls in the same order.
+- A pool that's saved can be restored, and is then just as it was.
 
-The proofs are checked for pools of `Text` that are shuffled by `Random.below`, and take the times
-that you pass on trust. The type `Batch` has no field for a contributor or an arrival time.
+**Where the proofs stop**
+- They hold whatever `random_below` answers, as long as it doesn't run another pool's round. They
+  take the times that you pass on trust, and say nothing of how long a call takes.
+- Stet proves generic code one type at a time. [proved.stet](proved.stet) does so for `Text`, `Int`,
+  an empty record, and a variant that holds a float or a Map. Saving is proved for the first three.
+  The package never looks inside a value, but that isn't a proof for your type. To get one, put the
+  claim that you rely on in your own function that calls the pool, as in
+  `claim every batch in result { batch.released_at <= now }`.
 
-**Only tested:** that the shuffle makes every order equally likely, saving and restoring, and pools
-of other types. Generated histories are also compared with a plain model.
+**Only tested**
+- That submitting in another order between two rounds changes nothing but the order inside a batch.
+- That `random_below`'s answers are used in the order that it gave them. Generated histories are
+  compared with a plain model, which predicts each batch's exact order.
+- Saving values that hold a Map, and restoring what an earlier version saved.
+- That damage to a saved pool is noticed. Two pools are tried with every change of one byte, and
+  each is refused, or keeps its contributors and their waits. Damage to a value itself isn't
+  noticed. A pool that was saved before there were checksums is taken as it reads, if it's well
+  formed, and gets a checksum in its next round.
 
 **Checked at run time:** `min_contributors`, `wait` and `interval` have to be positive, and
 `random_below(n)` has to return a number from 0 to n - 1. Anything else panics, so check numbers
-from outside with `Quorum.of(n)` and `Period.of(duration)`, which return none instead.
+from outside with `Quorum.of(n)` and `Period.of(duration)`, which return none instead. A
+pool that's being restored is tested against its checksum.
