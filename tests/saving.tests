@@ -81,9 +81,12 @@ const busy_pool_as_saved: List<Text> = [
     """,
 ]
 
+fn earlier_saves() -> List<List<u8>> {
+  busy_pool_as_saved.map(hex => codec.from_hex(hex.replace("\n", "")) else panic("not hex"))
+}
+
 test "a pool that was saved by this version or an earlier one carries on" {
-  var saves =
-    busy_pool_as_saved.map(hex => codec.from_hex(hex.replace("\n", "")) else panic("not hex"))
+  var saves = earlier_saves()
   saves.push(bytes.encode(busy_pool()))
   var pool = try bytes.try_decode<Pool<Answer>>(saves[each(0..saves.size)])
   expect pool.policy == busy_pool().policy and pool.next_round(at(0s)) == at(6h)
@@ -141,6 +144,17 @@ test "a damaged name doesn't make a lone writer count twice" {
   var saved = bytes.encode(pool)
   saved[try saved.find_bytes("ann")] = 'A'
   expect bytes.try_decode<Pool<Int>>(saved) is none
+}
+
+test "a damaged name is noticed in a pool that was first saved with no checksum" {
+  var pool = try bytes.try_decode<Pool<Answer>>(earlier_saves()[0])
+  for stars in [1, 2] {
+    pool.submit(Answer { stars, comment: "" }, "cat", ["Legal"], at(5h))
+  }
+
+  var saved = bytes.encode(pool)
+  saved[try saved.find_bytes("cat")] = 'C'
+  expect bytes.try_decode<Pool<Answer>>(saved) is none
 }
 
 test "a saved pool that's cut short is refused" {
