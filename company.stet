@@ -47,6 +47,8 @@ pub type Pool<T: Owned + Copy> {
     crc == checksum_of(@policy, @last_round, @discarded_count, @held)
   }
   claim every method { @policy == old @policy }
+  // Whatever changes a pool leaves it with a checksum.
+  claim every method { @crc is not none or identical(self, old self) }
 
 // A wait can outlast a process, so a pool can be saved. Its bytes say who wrote each value.
 pub Pool<T: Owned + Copy + Bytes<For>> is Bytes
