@@ -93,7 +93,7 @@ every held value. With a million short comments, it takes one or two seconds and
 - That damage to a saved pool is noticed. Two pools are tried with every change of one byte, and
   each is refused, or keeps its contributors and their waits. Damage to a value itself isn't
   noticed. A pool that was saved before there were checksums is taken as it reads, if it's well
-  formed, and gets a checksum in its next round.
+  formed, and gets a checksum with its next submission or round.
 
 **Checked at run time:** `min_contributors`, `wait` and `interval` have to be positive, and
 `random_below(n)` has to return a number from 0 to n - 1. Anything else panics, so check numbers

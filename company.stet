@@ -39,7 +39,7 @@ pub type Pool<T: Owned + Copy> {
   last_round: Moment?,
   // How many values never found company. Like `held_count`, this is for the operator alone.
   pub readonly discarded_count: Size,
-  // It's none only in a pool that was saved before there were checksums, until its next round.
+  // It's none only in a pool that was saved before there were checksums, until it next changes.
   crc: u32?,
 }
   // Restoring a pool tests this, and so refuses a damaged one.
@@ -78,7 +78,6 @@ pub fn Pool.submit(
 
   // It adds just this report, and keeps nothing of `now` but the round that comes next.
   claim identical(self, Pool { ..old self, held: @held, crc: @crc })
-  claim (@crc is none) == (old @crc is none)
   claim if succeeds {
     @held.size == old @held.size + 1
       and identical(@held[..@held.size - 1], old @held)
@@ -94,7 +93,8 @@ pub fn Pool.submit(
 
   if path.is_empty() { fail EmptyPath {} }
   arrival = Report.new(value, contributor, path, wait else @policy.wait, @next_round(now))
-  @crc = @crc.map(crc => checksum.add_report(crc, arrival))
+  earlier = @crc else checksum_of(@policy, @last_round, @discarded_count, @held)
+  @crc = checksum.add_report(earlier, arrival)
   @held.push(arrival)
 }
 
@@ -148,7 +148,6 @@ pub fn Pool.release(edit self, now: Moment, random_below: fn(Int) -> Int) -> Lis
   // What it released is gone, the rest has only aged, and each discard is counted.
   claim has_run or identical(@held, all_aged(unreleased, due))
   claim has_run or @held.size + @discarded_count == unreleased.size + old @discarded_count
-  claim has_run or @crc is not none
 
   round = now.round_down(@policy.interval)
   if @last_round is some(last) and round <= last { return [] }
