@@ -196,10 +196,10 @@ test "a wait that runs past the last Moment isn't cut short" {
 // Such damage can't be told from what was saved, so this goes by the reports that were restored.
 test "a damaged pool with no checksum still needs enough contributors, and their whole waits" {
   var sound = hourly(2)
-  sound.crc = none
   for value in ["one", "two"] { sound.submit(value, "ann", ["Legal", "Acme"], at(5m), 2h) }
   sound.submit("three", "bob", ["Sales", "Acme"], at(65m), 2h)
   _ = run(edit sound, 3h)
+  sound.crc = none  // This comes last, since any change to the pool would put it back.
   saved = bytes.encode(sound)
   for position in 0..saved.size {
     var damaged = copy saved
