@@ -1,0 +1,30 @@
+// A wait can outlast a version of the user's program, so their type of value may change while a
+// pool is saved.
+
+import bytes { Bytes }
+import company { Policy, Pool }
+
+// The first version was in dollars, and the second is in cents.
+data PayV1 is Bytes { amount: u32 }
+data Pay { amount: Int }
+
+Pay is Bytes {
+  version = 2
+  fn upgrade(take old: PayV1) -> Pay { Pay { amount: Int(old.amount) * 100 } }
+}
+
+fn save<T: Owned + Copy + Bytes<bytes.Anywhere>>(values: [T]) -> List<u8> {
+  var pool = Pool<T>.new(Policy { min_contributors: 1, wait: 1h, interval: 1h })
+  for value in values { pool.submit(value, "ann", ["Acme"], Moment.epoch()) }
+  bytes.encode(pool)
+}
+
+// These draws leave the values in the order that they were submitted.
+fn restore<T: Owned + Copy + Bytes<bytes.Anywhere>>(saved: [u8]) -> List<T>? {
+  var pool = try bytes.try_decode<Pool<T>>(saved)
+  pool.release(Moment.epoch() + 1h, n => n - 1).flat_map(batch => batch.values)
+}
+
+test "a value that was saved in dollars is released in cents" {
+  expect restore<Pay>(save([PayV1 { amount: 3 }])) == [Pay { amount: 300 }]
+}
