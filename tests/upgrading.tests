@@ -28,3 +28,18 @@ fn restore<T: Owned + Copy + Bytes<bytes.Anywhere>>(saved: [u8]) -> List<T>? {
 test "a value that was saved in dollars is released in cents" {
   expect restore<Pay>(save([PayV1 { amount: 3 }])) == [Pay { amount: 300 }]
 }
+
+data SurveyV1 is Bytes { pay: PayV1, bonuses: List<PayV1> }
+data Survey is Bytes { pay: Pay, bonuses: List<Pay>, remark: Text = "" }
+
+test "values mean the same, whichever version saved them" (earlier: List<SurveyV1>) {
+  current = earlier.map(survey => Survey {
+    pay: in_cents(survey.pay),
+    bonuses: survey.bonuses.map(bonus => in_cents(bonus)),
+  })
+
+  expect restore<Survey>(save(earlier)) == current
+  expect restore<Survey>(save(current)) == current
+}
+
+fn in_cents(pay: PayV1) -> Pay { Pay { amount: Int(pay.amount) * 100 } }
