@@ -59,6 +59,16 @@ every held value. With a million short comments, it takes one or two seconds and
 - **Mind what the values say.** They're released as written, even if one is signed, or if everyone
   in a team gave the same answer.
 
+## Changing your type of value
+A saved pool's values can gain a field, or get a new version and an `upgrade`
+(`stet doc HOW.migrate`). `stet check` can't prove that the checksum still holds then, and prints a
+`stet accept` command that ends in `Pool:same`. The checksum leaves out the values, so that's safe
+if your change is.
+
+Saves used not to record versions, and the values in those are read as version 1. If yours were
+already at a later one, they'd be upgraded again. So read that save once through
+`type OldPool = distinct Pool<T>`, as [tests/upgrading.tests](tests/upgrading.tests) does.
+
 ## What's proved
 - A batch has exactly the values that were waiting in its category, and they come from at least
   `min_contributors` different contributors. Repeats never count twice: if two or more are required,
@@ -89,7 +99,8 @@ every held value. With a million short comments, it takes one or two seconds and
 - That submitting in another order between two rounds changes nothing but the order inside a batch.
 - That `random_below`'s answers are used in the order that it gave them. Generated histories are
   compared with a plain model, which predicts each batch's exact order.
-- Saving values that hold a Map, and restoring what an earlier version saved.
+- Saving values that hold a Map, and restoring what was saved by an earlier version of the package
+  or of your type.
 - That damage to a saved pool is noticed. Two pools are tried with every change of one byte, and
   each is refused, or keeps its contributors and their waits. Damage to a value itself isn't
   noticed. A pool that was saved before there were checksums is taken as it reads, if it's well

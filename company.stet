@@ -51,7 +51,8 @@ pub type Pool<T: Owned + Copy> {
   claim every method { @crc is not none or identical(self, old self) }
 
 // A wait can outlast a process, so a pool can be saved. Its bytes say who wrote each value.
-pub Pool<T: Owned + Copy + Bytes<For>> is Bytes
+// `is_saved` records the versions of the user's records, so that their upgrades are run.
+pub Pool<T: Owned + Copy + Bytes<For>> is Bytes { is_saved = true }
 
 pub fn Pool.new(policy: Policy) -> Pool<T> {
   claim result.policy == policy and result.held.is_empty()

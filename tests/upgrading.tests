@@ -2,6 +2,7 @@
 // pool is saved.
 
 import bytes { Bytes }
+import codec
 import company { Policy, Pool }
 
 // The first version was in dollars, and the second is in cents.
@@ -43,3 +44,19 @@ test "values mean the same, whichever version saved them" (earlier: List<SurveyV
 }
 
 fn in_cents(pay: PayV1) -> Pay { Pay { amount: Int(pay.amount) * 100 } }
+
+// A pool with 300 cents, from before saves recorded versions. README.md says how to read it.
+const cents_with_no_version = """
+  85911efd25bf340fa0c3f5e01bb5b4528383a54b59618ec51b00a493d6011b00a493d6a1074d19ab1c447c949183
+  a18ec5b1c91b00a493d61b00a493d60081cc39192c0143616e6e1b00a493d6614441636d6500
+  """
+
+type OldPool = distinct Pool<Pay>
+
+OldPool is Bytes
+
+test "a later version that was saved with no number can be read without an upgrade" {
+  saved = try codec.from_hex(cents_with_no_version.replace("\n", ""))
+  pool = (try bytes.try_decode<OldPool>(saved)).value
+  expect restore<Pay>(bytes.encode(pool)) == [Pay { amount: 300 }]
+}
