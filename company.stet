@@ -149,6 +149,13 @@ pub fn Pool.release(edit self, now: Moment, random_below: fn(Int) -> Int) -> Lis
   // What it released is gone, the rest has only aged, and each discard is counted.
   claim has_run or identical(@held, all_aged(unreleased, due))
   claim has_run or @held.size + @discarded_count == unreleased.size + old @discarded_count
+  claim identical(self, Pool {
+    ..old self,
+    held: @held,
+    last_round: @last_round,
+    discarded_count: @discarded_count,
+    crc: @crc,
+  })
 
   round = now.round_down(@policy.interval)
   if @last_round is some(last) and round <= last { return [] }

@@ -75,6 +75,20 @@ spec fn Arrival.stays_in_interval(self, interval: Period) -> Bool {
   @time.micros().floor_div(interval.micros()) == @other_time.micros().floor_div(interval.micros())
 }
 
+// Not even the pool itself shows when in its interval a value arrived, whatever fields it gains.
+fn submit_at_either_time<T: Owned + Copy>(
+  pool: Pool<T>,
+  arrival: Arrival<T>,
+) -> (Pool<T>, Pool<T>) {
+  claim if arrival.stays_in_interval(pool.policy.interval) { identical(result.0, result.1) }
+
+  Arrival { value, contributor, path, wait, time, other_time } = arrival
+  var a = pool, b = pool
+  a.submit(value, contributor, path, time, wait) catch _ {}
+  b.submit(value, contributor, path, other_time, wait) catch _ {}
+  (a, b)
+}
+
 // What's released doesn't say who wrote it or when. This plays any history twice, the second time
 // under other names and at other times in the same intervals. `release_both` compares each round.
 fn play_twice<T: Owned + Copy>(
@@ -215,10 +229,10 @@ data Signature is Bytes {}
 
 // Stet proves generic code for each type that it's called with, so this chooses the types.
 pub fn prove_for_each_type(policy: Policy) {
-  prove_for<Text>(policy)
-  prove_for<Int>(policy)
-  prove_for<Answer>(policy)
-  prove_for<Signature>(policy)
+  prove_for<Text>(policy, [])
+  prove_for<Int>(policy, [])
+  prove_for<Answer>(policy, [])
+  prove_for<Signature>(policy, [])
 
   // The prover can't follow the checksum through a copy of a Map, so saving one is only tested.
   _ = save_and_restore(Pool<Text>.new(policy))
@@ -227,7 +241,7 @@ pub fn prove_for_each_type(policy: Policy) {
 }
 
 // Name every law here. Each is proved for all of its arguments, and not just for these.
-fn prove_for<T: Owned + Copy>(policy: Policy) {
+fn prove_for<T: Owned + Copy>(policy: Policy, arrivals: [Arrival<T>]) {
   // No proof uses these steps, but without them the lemmas would only be proved for Int.
   proof {
     no_smaller_group_wrote_it<T>([], [])
@@ -238,5 +252,6 @@ fn prove_for<T: Owned + Copy>(policy: Policy) {
   _ = write_alone<T>(policy, "", [])
   _ = play_twice<T>(policy, Map(), [])
   var pool = Pool<T>.new(policy)
+  for arrival in arrivals { _ = submit_at_either_time(pool, arrival) }
   uses_the_supplied_numbers(edit pool, Moment.epoch())
 }
