@@ -215,6 +215,23 @@ fn uses_the_supplied_numbers<T: Owned + Copy>(edit pool: Pool<T>, now: Moment) {
   _ = pool.release(now, sides => Dice.roll(sides))
 }
 
+// The other claims are about calls that return, so a round that crashed every time would meet them
+// all, and hold its values forever.
+fn round_never_panics<T: Owned + Copy>(edit pool: Pool<T>, now: Moment) {
+  require pool.discarded_count + pool.held_count() <= 1 << 56
+
+  claim never panics
+
+  _ = pool.release(now, sides => Dice.roll(sides).floor_mod(sides))
+}
+
+fn submission_never_panics<T: Owned + Copy>(edit pool: Pool<T>, arrival: Arrival<T>) {
+  claim never panics
+
+  Arrival { value, contributor, path, wait, time, .. } = arrival
+  pool.submit(value, contributor, path, time, wait) catch _ {}
+}
+
 // Any pool that's saved can be restored, and is then just as it was.
 fn save_and_restore<T: Owned + Copy + Bytes<bytes.Anywhere>>(pool: Pool<T>) -> Pool<T>? {
   claim result is some(restored) and identical(restored, pool)
@@ -252,6 +269,11 @@ fn prove_for<T: Owned + Copy>(policy: Policy, arrivals: [Arrival<T>]) {
   _ = write_alone<T>(policy, "", [])
   _ = play_twice<T>(policy, Map(), [])
   var pool = Pool<T>.new(policy)
-  for arrival in arrivals { _ = submit_at_either_time(pool, arrival) }
+  round_never_panics(edit pool, Moment.epoch())
+  for arrival in arrivals {
+    _ = submit_at_either_time(pool, arrival)
+    submission_never_panics(edit pool, arrival)
+  }
+
   uses_the_supplied_numbers(edit pool, Moment.epoch())
 }
