@@ -7,19 +7,23 @@ too long moves to a broader category, and is discarded if none fills.
 Add it to a program with `stet add DIR privacy/company`, where DIR is this folder.
 
 ```stet
+import clock
 import privacy/company { Policy, Pool }
 
 fn main() {
   var pool = Pool<Text>.new(Policy { min_contributors: 2, wait: 72h, interval: 24h })
-  now = Clock.now()
-  pool.submit("Builds are slow.", "ann", ["Search", "Engineering", "Acme"], now)
-  pool.submit("Too many meetings.", "bob", ["Search", "Engineering", "Acme"], now)
-  pool.submit("I feel ignored.", "cat", ["Payroll", "Finance", "Acme"], now)
+  pool.submit("Builds are slow.", "ann", ["Search", "Engineering", "Acme"], Clock.now())
+  pool.submit("Too many meetings.", "bob", ["Search", "Engineering", "Acme"], Clock.now())
+  pool.submit("I feel ignored.", "cat", ["Payroll", "Finance", "Acme"], Clock.now())
 
-  // A real program would wait until then. Search is released, and Cat's comment stays held.
-  midnight = pool.next_round(now)
-  for batch in pool.release(midnight, n => Random.below(n)) {
-    Console.print("{batch.category[0]}: {batch.values.join(" ")}")
+  // Search is released at midnight. Cat's comment finds no company, and is discarded in the end.
+  loop {
+    now = Clock.now()
+    for batch in pool.release(now, n => Random.below(n)) {
+      Console.print("{batch.category[0]}: {batch.values.join(" ")}")
+    }
+
+    if clock.sleep_until(pool.next_round(now)) is not :woke { return }
   }
 }
 ```
@@ -33,7 +37,7 @@ fn main() {
 | `Pool<T>.new(policy)` | Makes an empty pool for values of your own type. |
 | `submit(value, contributor, path, now)` | Holds a value. The path goes from narrowest to broadest, and an empty one fails with `EmptyPath`. Add `wait: 168h` to replace the policy's wait for this value. |
 | `release(now, random_below)` | Runs the round that's due, if there is one, and returns a `Batch { category, released_at, values }` for each full category. |
-| `next_round(now)` | Says when to call `release` next. Calling it sooner does no harm. |
+| `next_round(now)` | Gives the first round after `now`. It passes over one that's already due, so call `release(now, …)` first. Calling `release` more often does no harm. |
 | `held_count()`, `discarded_count` | Count the values that are waiting, and those that never found company. |
 | `bytes.encode(pool)`, `bytes.try_decode<Pool<T>>(saved)` | Save and restore a pool, if T is `Bytes`. Restoring gives none if the pool fails its checksum, which covers all but the values themselves. |
 
@@ -51,6 +55,8 @@ every held value. With a million short comments, it takes one or two seconds and
 ## What's left to you
 - **Give each person one id.** Ids are compared exactly, so "Ann" and "ann" count as two. People who
   collude, or who can make up ids, can fill a category and pick out the value that isn't theirs.
+- **Pass the real time.** A pool has no clock, so a `release` that's dated ahead ends waits early,
+  and nothing more is released until that date.
 - **Supply unpredictable randomness.** Anyone who knows a seed can undo the shuffle, and learn the
   order of arrival.
 - **Publish only batches.** A saved pool says who wrote what, and the two counts show when.

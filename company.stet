@@ -103,6 +103,7 @@ pub fn Pool.submit(
 // that's full, sorted by category. Of the values that are left, those whose wait has passed move up
 // or are discarded.
 //
+// `now` has to be the real time, since a later one ends waits early.
 // `random_below(n)` has to return an unpredictable number from 0 to n - 1, as `Random.below` does.
 pub fn Pool.release(edit self, now: Moment, random_below: fn(Int) -> Int) -> List<Batch<T>> {
   spec before = old @held
@@ -177,7 +178,8 @@ pub fn Pool.release(edit self, now: Moment, random_below: fn(Int) -> Int) -> Lis
   batches
 }
 
-// The first round after `now` that hasn't been run, which is when to call `release` next.
+// The first round after `now` that hasn't been run. This passes over a round that's already due, so
+// call `release` with the same `now` first, and then wait until this time.
 pub fn Pool.next_round(self, now: Moment) -> Moment {
   claim result >= now
   claim result.micros() == min(

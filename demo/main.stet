@@ -28,7 +28,7 @@ const comments: List<(Int, Text, List<Text>, Text)> = [
 fn main() {
   var pool = Pool<Text>.new(Policy { min_contributors: 3, wait: 2 * day, interval: day })
   for today in 1..=11 {
-    // A real program would pass Clock.now().
+    // These times are made up. A real program has to pass Clock.now(), and wait for each round.
     noon = Moment.epoch() + today * day + 12h
     for (written, author, team, comment) in comments {
       if written == today { pool.submit(comment, author, team, noon) }
