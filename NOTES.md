@@ -9,11 +9,21 @@
 - **Does a value that has moved up still count in the category that it left?** Here it doesn't. Nor
   does a value count toward a broader category that it hasn't reached.
 - **Should a pool that was saved with no checksum still be restored?** Here it is, so that an upgrade
-  loses nobody's value. But damage to such a pool can go unnoticed, and make one person count twice.
+  loses nobody's value. But one changed byte in such a save can go unnoticed, and make one person
+  count twice, or put most of a contributor's id in their value. If no such saves are left, it's
+  safer to refuse them.
+- **Should damage to a saved value be noticed?** Here it isn't, so a changed answer is released as
+  it reads. Noticing would take calls of the package's own to save and restore, with a checksum of
+  all the bytes.
+- **Should a `release` that's dated far ahead be refused?** Here it's taken for a long outage. It
+  ends each value's current wait, which discards those in their last category, and nothing more is
+  released until that date. The policy could limit how far one call may go, but a longer outage
+  would then need someone to confirm it.
 
 ## Rules that must always hold
 1. My value is only released among those of enough different people, and nobody counts twice.
-2. What's released doesn't say who I am or when I wrote, by its contents or by its order.
+2. What's released doesn't say who I am or when I wrote, by its contents or by its order. Its time
+   can only narrow an arrival down to an interval.
 3. My value is only released under a category on my path, and never under a broader one until my
    wait has passed in each narrower one.
 4. Values are only released in rounds at fixed intervals, so submitting never sets off a release.
@@ -27,8 +37,7 @@
 - Missed rounds aren't made up. A late call runs one round, which moves a value by one category at
   most, so a wait is a minimum, and nothing is discarded unless `release` is called.
 - Rounds never go back. If the clock does, a new value joins the first round that hasn't been run.
-  So after a `release` that's dated far ahead, nothing more is released until that date, as
-  `next_round` shows. A submission that's dated far ahead only delays itself.
+  A submission that's dated far ahead only delays itself.
 - Two categories are the same only if all the categories above them are too. Paths may differ in
   length, and names are compared exactly. An empty name or contributor is one like any other.
 - `min_contributors` may be 1, which only delays and shuffles values.

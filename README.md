@@ -50,7 +50,8 @@ A value joins at the first round after it arrives, and its wait starts then. Eac
    again, or discards it if its path has run out. It counts there from the next round on.
 
 A batch's `category` is what's left of the path, such as `["Engineering", "Acme"]`. A round looks at
-every held value. With a million short comments, it takes one or two seconds and about 1 GB.
+every held value, and needs room for two more copies of it. With a million short comments, it takes
+one or two seconds and about 1 GB.
 
 ## What's left to you
 - **Give each person one id.** Ids are compared exactly, so "Ann" and "ann" count as two. People who
@@ -60,8 +61,13 @@ every held value. With a million short comments, it takes one or two seconds and
 - **Supply unpredictable randomness.** Anyone who knows a seed can undo the shuffle, and learn the
   order of arrival.
 - **Publish only batches.** A saved pool says who wrote what, and the two counts show when.
+- **Save the pool before you publish a round.** Otherwise a crash brings those values back, and
+  anyone who compares the two batches can pick out a value that was added in between. Save the
+  batches with it, so that they aren't lost.
 - **Keep a saved pool safe, and restore only the latest.** Its checksum catches accidents, but not
   someone who edits it. An older copy would release its values again.
+- **Choose a long interval.** A batch's time can show the interval in which its last contributor
+  wrote, though not which value is theirs.
 - **Mind what the values say.** They're released as written, even if one is signed, or if everyone
   in a team gave the same answer.
 
@@ -81,8 +87,9 @@ already at a later one, they'd be upgraded again. So read that save once through
   someone who writes alone is never published, whatever they submit and whatever the clock does.
 - A value is only released under a category on its path, and only after one whole wait for each
   narrower category.
-- Nothing is kept of an arrival time but the round that follows it. A batch's time is `now` rounded
-  down to the interval, no round runs twice, and batches come sorted by category.
+- A pool keeps the order of its submissions, but nothing of their times except the round that
+  follows each. A batch's time is `now` rounded down to the interval, no round runs twice, and
+  batches come sorted by category.
 - A round releases every full category once, and what it releases leaves the pool. Any other value
   stays, unless its wait in its last category has passed. Then it's discarded, and counted.
 - Every batch, of any size, is in the order that its own draws choose, and those are numbers that
@@ -91,6 +98,8 @@ already at a later one, they'd be upgraded again. So read that save once through
 - Given the same random numbers, every round releases exactly the same if the contributors have
   other names, or submit at other times in the same intervals, with the calls in the same order.
 - A pool that's saved can be restored, and is then just as it was.
+- `submit` never panics. Nor does `release`, if `random_below` answers in range, and the pool holds
+  and has discarded no more than 2^56 values in all.
 
 **Where the proofs stop**
 - They hold whatever `random_below` answers, as long as it doesn't run another pool's round. They
