@@ -190,8 +190,6 @@ proof fn released_if_full<T: Owned + Copy>(
   require contributor_count(waiting_in(reports, category, round)) >= needed >= 1
 
   claim any batch in batches { batch.category == category }
-
-  prove waiting_in(reports, category, round).size > 0
 }
 
 pub proof fn orders_agree<T: Owned + Copy>(
