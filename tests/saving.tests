@@ -97,6 +97,12 @@ test "a pool that was saved by this version or an earlier one carries on" {
   expect batches[0].values.map(answer => answer.stars).sorted() == [2, 3, 5]
 }
 
+test "the save with no checksum is refused, with a damaged name or without" {
+  var saved = copy earlier_saves()[0]
+  saved[try saved.find_bytes("ann")] = each('A', 'a')
+  expect bytes.try_decode<Pool<Answer>>(saved) is none
+}
+
 test "a saved pool has no trace of what was discarded or released" {
   var pool = busy_pool()
   for word in ["eve", "I quit", "Legal"] { expect not bytes.encode(pool).contains(word) }
