@@ -225,6 +225,10 @@ internal spec fn Pool.reports(self) -> [Report<T>] { @held }
 
 internal spec fn Pool.latest_round(self) -> Moment? { @last_round }
 
+internal spec fn Pool.passes_checksum(self) -> Bool {
+  @crc == checksum_of(@policy, @last_round, @discarded_count, @held)
+}
+
 internal spec fn Pool.is_all_from(self, author: Text) -> Bool {
   every report in @held { report.contributor == author }
 }

@@ -239,6 +239,13 @@ fn save_and_restore<T: Owned + Copy + Bytes<bytes.Anywhere>>(pool: Pool<T>) -> P
   bytes.try_decode<Pool<T>>(bytes.encode(pool))
 }
 
+// Whatever the bytes are, a pool only comes out of them if it has a checksum and passes it.
+fn restore<T: Owned + Copy + Bytes<bytes.Anywhere>>(saved: [u8]) -> Pool<T>? {
+  claim if result is some(pool) { pool.passes_checksum() }
+
+  bytes.try_decode<Pool<T>>(saved)
+}
+
 // Types that a user might have. One has a float, which needn't equal itself, and a Map, whose order
 // `==` ignores. The other's values can't be told apart at all.
 type Answer = skipped | score(F64) | choices(Map<Text, Int>, Text?)
@@ -250,6 +257,10 @@ pub fn prove_for_each_type(policy: Policy) {
   prove_for<Int>(policy, [])
   prove_for<Answer>(policy, [])
   prove_for<Signature>(policy, [])
+
+  _ = restore<Text>([])
+  _ = restore<Int>([])
+  _ = restore<Signature>([])
 
   // The prover can't follow the checksum through a copy of a Map, so saving one is only tested.
   _ = save_and_restore(Pool<Text>.new(policy))

@@ -163,6 +163,33 @@ test "a damaged name is noticed in a pool that was first saved with no checksum"
   expect bytes.try_decode<Pool<Answer>>(saved) is none
 }
 
+// These read a save, and write it again with its checksum changed or left out.
+data Save is Bytes { crc: u32?, rest: bytes.Unknown }
+data BareSave { rest: bytes.Unknown }
+
+BareSave is Bytes { removed = ["crc"] }
+
+test "any pool is restored with its own checksum, and never with another or none" (
+  policy: Policy,
+  submissions: List<(Answer, Text, Moment)>,
+  round: Moment?,
+  other_crc: u32,
+) {
+  var pool = Pool<Answer>.new(policy)
+  for (answer, name, time) in submissions { pool.submit(answer, name, ["Legal", "Acme"], time) }
+  if round is some(now) { _ = pool.release(now, _ => 0) }
+  saved = bytes.encode(pool)
+
+  save = try bytes.try_decode<Save>(saved)
+  for crc in [save.crc, some(other_crc), none] {
+    restored = bytes.try_decode<Pool<Answer>>(bytes.encode(Save { ..save, crc }))
+    expect (restored is not none) == (crc == save.crc)
+  }
+
+  bare = try bytes.try_decode<BareSave>(saved)
+  expect bytes.try_decode<Pool<Answer>>(bytes.encode(bare)) is none
+}
+
 test "a saved pool that's cut short is refused" {
   saved = bytes.encode(busy_pool())
   for size in 0..saved.size { expect bytes.try_decode<Pool<Answer>>(saved[..size]) is none }
