@@ -8,10 +8,6 @@
   applies afresh in each category of the path, including the last, before the value is discarded.
 - **Does a value that has moved up still count in the category that it left?** Here it doesn't. Nor
   does a value count toward a broader category that it hasn't reached.
-- **Should a pool that was saved with no checksum still be restored?** Here it is, so that an upgrade
-  loses nobody's value. But one changed byte in such a save can go unnoticed, and make one person
-  count twice, or put most of a contributor's id in their value. If no such saves are left, it's
-  safer to refuse them.
 - **Should damage to a saved value be noticed?** Here it isn't, so a changed answer is released as
   it reads. Noticing would take calls of the package's own to save and restore, with a checksum of
   all the bytes.
@@ -30,6 +26,7 @@
 5. My value is released at most once, and in the first round in which its category is full.
 6. My value is discarded only after it has waited in every category on its path, and is then gone.
 7. Saving and restoring a pool changes none of this.
+8. A save is only restored if it has a checksum and passes it.
 
 ## Other rules
 - A wait is rounded up to whole intervals, and a value gets a last try in the round in which it ends.

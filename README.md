@@ -39,7 +39,7 @@ fn main() {
 | `release(now, random_below)` | Runs the round that's due, if there is one, and returns a `Batch { category, released_at, values }` for each full category. |
 | `next_round(now)` | Gives the first round after `now`. It passes over one that's already due, so call `release(now, …)` first. Calling `release` more often does no harm. |
 | `held_count()`, `discarded_count` | Count the values that are waiting, and those that never found company. |
-| `bytes.encode(pool)`, `bytes.try_decode<Pool<T>>(saved)` | Save and restore a pool, if T is `Bytes`. Restoring gives none if the pool fails its checksum, which covers all but the values themselves. |
+| `bytes.encode(pool)`, `bytes.try_decode<Pool<T>>(saved)` | Save and restore a pool, if T is `Bytes`. Restoring gives none if the save has no checksum or fails it. The checksum covers all but the values themselves. |
 
 ## Rounds
 Rounds fall on the multiples of `interval`, counted from 1970 in UTC, so `24h` means midnight UTC.
@@ -71,6 +71,11 @@ one or two seconds and about 1 GB.
 - **Mind what the values say.** They're released as written, even if one is signed, or if everyone
   in a team gave the same answer.
 
+## Saves with no checksum
+A save from before there were checksums no longer opens, damaged or not. Every save that has one
+still does. If your program has recorded its saved types, `stet check` stops at this change, and
+prints a `stet accept` command that ends in `Pool:same`. Run that one, and not one with `:lost`.
+
 ## Changing your type of value
 A saved pool's values can gain a field, or get a new version and an `upgrade`
 (`stet doc HOW.migrate`). `stet check` can't prove that the checksum still holds then, and prints a
@@ -97,7 +102,8 @@ already at a later one, they'd be upgraded again. So read that save once through
   fair draws favor none, whatever the order of arrival was.
 - Given the same random numbers, every round releases exactly the same if the contributors have
   other names, or submit at other times in the same intervals, with the calls in the same order.
-- A pool that's saved can be restored, and is then just as it was.
+- A pool that's saved can be restored, and is then just as it was. Whatever the bytes are, a pool
+  is only restored from them if it has a checksum and passes it.
 - `submit` never panics. Nor does `release`, if `random_below` answers in range, and the pool holds
   and has discarded no more than 2^56 values in all.
 
@@ -118,8 +124,7 @@ already at a later one, they'd be upgraded again. So read that save once through
   or of your type.
 - That damage to a saved pool is noticed. Two pools are tried with every change of one byte, and
   each is refused, or keeps its contributors and their waits. Damage to a value itself isn't
-  noticed. A pool that was saved before there were checksums is taken as it reads, if it's well
-  formed, and gets a checksum with its next submission or round.
+  noticed.
 
 **Checked at run time:** `min_contributors`, `wait` and `interval` have to be positive, and
 `random_below(n)` has to return a number from 0 to n - 1. Anything else panics, so check numbers

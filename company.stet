@@ -39,16 +39,13 @@ pub type Pool<T: Owned + Copy> {
   last_round: Moment?,
   // How many values never found company. Like `held_count`, this is for the operator alone.
   pub readonly discarded_count: Size,
-  // It's none only in a pool that was saved before there were checksums, until it next changes.
+  // This is never none. If it were a plain u32, a user's `stet check` would have them declare all
+  // of their earlier saves lost.
   crc: u32?,
 }
-  // Restoring a pool tests this, and so refuses a damaged one.
-  claim if @crc is some(crc) {
-    crc == checksum_of(@policy, @last_round, @discarded_count, @held)
-  }
+  // Restoring a pool tests this, and so refuses one that's damaged or has no checksum.
+  claim @crc == checksum_of(@policy, @last_round, @discarded_count, @held)
   claim every method { @policy == old @policy }
-  // Whatever changes a pool leaves it with a checksum.
-  claim every method { @crc is not none or identical(self, old self) }
 
 // A wait can outlast a process, so a pool can be saved. Its bytes say who wrote each value.
 // `is_saved` records the versions of the user's records, so that their upgrades are run.
@@ -56,7 +53,7 @@ pub Pool<T: Owned + Copy + Bytes<For>> is Bytes { is_saved = true }
 
 pub fn Pool.new(policy: Policy) -> Pool<T> {
   claim result.policy == policy and result.held.is_empty()
-  claim result.last_round is none and result.discarded_count == 0 and result.crc is not none
+  claim result.last_round is none and result.discarded_count == 0
 
   crc = checksum_of<T>(policy, none, 0, [])
   Pool { policy, held: [], last_round: none, discarded_count: 0, crc }
@@ -94,8 +91,7 @@ pub fn Pool.submit(
 
   if path.is_empty() { fail EmptyPath {} }
   arrival = Report.new(value, contributor, path, wait else @policy.wait, @next_round(now))
-  earlier = @crc else checksum_of(@policy, @last_round, @discarded_count, @held)
-  @crc = checksum.add_report(earlier, arrival)
+  @crc = @crc.map(earlier => checksum.add_report(earlier, arrival))
   @held.push(arrival)
 }
 

@@ -1,4 +1,3 @@
-import bytes
 import random
 
 const search: List<Text> = ["Search", "Engineering", "Acme"]
@@ -191,37 +190,4 @@ test "a wait that runs past the last Moment isn't cut short" {
   pool.submit("a", "ann", ["Acme"], end_of_time - 1m)
   expect pool.release(end_of_time, _ => 0) == []
   expect pool.held_count() == 1
-}
-
-// Such damage can't be told from what was saved, so this goes by the reports that were restored.
-test "a damaged pool with no checksum still needs enough contributors, and their whole waits" {
-  var sound = hourly(2)
-  for value in ["one", "two"] { sound.submit(value, "ann", ["Legal", "Acme"], at(5m), 2h) }
-  sound.submit("three", "bob", ["Sales", "Acme"], at(65m), 2h)
-  _ = run(edit sound, 3h)
-  sound.crc = none  // This comes last, since any change to the pool would put it back.
-  saved = bytes.encode(sound)
-  for position in 0..saved.size {
-    var damaged = copy saved
-    for byte in 0..256 {
-      damaged[position] = u8(byte)
-      if bytes.try_decode<Pool<Text>>(damaged) is some(pool) { expect_no_one_exposed(pool) }
-    }
-  }
-}
-
-fn expect_no_one_exposed(restored: Pool<Text>) {
-  var pool = copy restored
-  for hour in 4..10 {
-    for batch in pool.release(at(hour * 1h), _ => 0) {
-      sources = restored.held.filter(source => batch.values.has(source.value))
-      expect batch.values.size == sources.size
-      expect Set.of(sources.map(source => source.contributor)).size >= pool.policy.min_contributors
-      for source in sources {
-        moves = source.path.size - batch.category.size
-        expect source.path[moves..] == batch.category
-        expect batch.released_at >= source.joined + moves * source.wait
-      }
-    }
-  }
 }

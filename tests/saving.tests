@@ -64,6 +64,7 @@ fn busy_pool() -> Pool<Answer> {
 }
 
 // `busy_pool`, as each version of the package has saved it. Add to these, and don't change them.
+// The first has no checksum.
 const busy_pool_as_saved: List<Text> = [
   """
     84911ebf340fa0c3f51c0034e2300483a54b59618ec51b00a493d6021c00904e5a03a3074d19ab1c447c949183a1
@@ -85,8 +86,8 @@ fn earlier_saves() -> List<List<u8>> {
   busy_pool_as_saved.map(hex => codec.from_hex(hex.replace("\n", "")) else panic("not hex"))
 }
 
-test "a pool that was saved by this version or an earlier one carries on" {
-  var saves = earlier_saves()
+test "a pool that was saved with a checksum, by this version or an earlier one, carries on" {
+  var saves = copy earlier_saves()[1..]
   saves.push(bytes.encode(busy_pool()))
   var pool = try bytes.try_decode<Pool<Answer>>(saves[each(0..saves.size)])
   expect pool.policy == busy_pool().policy and pool.next_round(at(0s)) == at(6h)
@@ -101,6 +102,17 @@ test "the save with no checksum is refused, with a damaged name or without" {
   var saved = copy earlier_saves()[0]
   saved[try saved.find_bytes("ann")] = each('A', 'a')
   expect bytes.try_decode<Pool<Answer>>(saved) is none
+}
+
+test "no changed byte gets the save with no checksum restored" {
+  saved = earlier_saves()[0]
+  for position in 0..saved.size {
+    var damaged = copy saved
+    for byte in 0..256 {
+      damaged[position] = u8(byte)
+      expect bytes.try_decode<Pool<Answer>>(damaged) is none
+    }
+  }
 }
 
 test "a saved pool has no trace of what was discarded or released" {
@@ -152,8 +164,8 @@ test "a damaged name doesn't make a lone writer count twice" {
   expect bytes.try_decode<Pool<Int>>(saved) is none
 }
 
-test "a damaged name is noticed in a pool that was first saved with no checksum" {
-  var pool = try bytes.try_decode<Pool<Answer>>(earlier_saves()[0])
+test "a damaged name is noticed in what's submitted to a restored pool" {
+  var pool = try bytes.try_decode<Pool<Answer>>(earlier_saves()[1])
   for stars in [1, 2] {
     pool.submit(Answer { stars, comment: "" }, "cat", ["Legal"], at(5h))
   }
