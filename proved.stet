@@ -215,6 +215,19 @@ fn uses_the_supplied_numbers<T: Owned + Copy>(edit pool: Pool<T>, now: Moment) {
   _ = pool.release(now, sides => Dice.roll(sides))
 }
 
+// Once a pool has run a round, no date can put off its next one by more than 90 days, or by two
+// intervals if that's longer. `now` is the real time.
+fn wrong_date_never_stops_it<T: Owned + Copy>(edit pool: Pool<T>, date: Moment, now: Moment) {
+  spec interval = (old pool).policy.interval.micros()
+
+  claim if (old pool).latest_round() is some(last) {
+    pool.next_round(now).micros()
+      <= max(now, last).micros() + interval + max((90 * 24h).micros(), 2 * interval)
+  }
+
+  _ = pool.release(date, sides => Dice.roll(sides))
+}
+
 // The other claims are about calls that return, so a round that crashed every time would meet them
 // all, and hold its values forever.
 fn round_never_panics<T: Owned + Copy>(edit pool: Pool<T>, now: Moment) {
@@ -281,6 +294,7 @@ fn prove_for<T: Owned + Copy>(policy: Policy, arrivals: [Arrival<T>]) {
   _ = play_twice<T>(policy, Map(), [])
   var pool = Pool<T>.new(policy)
   round_never_panics(edit pool, Moment.epoch())
+  wrong_date_never_stops_it(edit pool, Moment.epoch(), Moment.epoch())
   for arrival in arrivals {
     _ = submit_at_either_time(pool, arrival)
     submission_never_panics(edit pool, arrival)
