@@ -11,10 +11,6 @@
 - **Should damage to a saved value be noticed?** Here it isn't, so a changed answer is released as
   it reads. Noticing would take calls of the package's own to save and restore, with a checksum of
   all the bytes.
-- **Should a `release` that's dated far ahead be refused?** Here it's taken for a long outage. It
-  ends each value's current wait, which discards those in their last category, and nothing more is
-  released until that date. The policy could limit how far one call may go, but a longer outage
-  would then need someone to confirm it.
 
 ## Rules that must always hold
 1. My value is only released among those of enough different people, and nobody counts twice.
@@ -27,6 +23,7 @@
 6. My value is discarded only after it has waited in every category on its path, and is then gone.
 7. Saving and restoring a pool changes none of this.
 8. A save is only restored if it has a checksum and passes it.
+9. A refused release leaves everything as if it had never been called.
 
 ## Other rules
 - A wait is rounded up to whole intervals, and a value gets a last try in the round in which it ends.

@@ -19,10 +19,14 @@ fn main() {
   // Search is released at midnight. Cat's comment finds no company, and is discarded in the end.
   loop {
     now = Clock.now()
-    for batch in pool.release(now, n => Random.below(n)) {
-      Console.print("{batch.category[0]}: {batch.values.join(" ")}")
+    batches = pool.release(now, n => Random.below(n)) catch refusal {
+      // `now` may be years off, so don't wait for the round after it.
+      Log.line("{refusal}")
+      if Timer.sleep(1h) is not :woke { return }
+      continue
     }
 
+    for batch in batches { Console.print("{batch.category[0]}: {batch.values.join(" ")}") }
     if clock.sleep_until(pool.next_round(now)) is not :woke { return }
   }
 }

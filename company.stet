@@ -32,6 +32,18 @@ EmptyPath is Shown {
   fn text(self) -> Text { "a path needs at least one category" }
 }
 
+// A round was due too long after the last one that was run. Either the clock is wrong, or there was
+// an outage, and a pool can't tell which.
+pub data GapTooLong { last_round: Moment, due_round: Moment }
+
+GapTooLong is Shown {
+  fn text(self) -> Text {
+    "the round of {@due_round} is too long after that of {@last_round}: check the clock"
+  }
+}
+
+const max_gap = 90 * 24h
+
 // The values that are waiting for company.
 pub type Pool<T: Owned + Copy> {
   pub readonly policy: Policy,
@@ -99,53 +111,74 @@ pub fn Pool.submit(
 // that's full, sorted by category. Of the values that are left, those whose wait has passed move up
 // or are discarded.
 //
-// `now` has to be the real time, since a later one ends waits early.
+// `now` has to be the real time, since a later one ends waits early. A round that's more than 90
+// days and more than two intervals after the last one is refused, and nothing changes.
 // `random_below(n)` has to return an unpredictable number from 0 to n - 1, as `Random.below` does.
-pub fn Pool.release(edit self, now: Moment, random_below: fn(Int) -> Int) -> List<Batch<T>> {
+pub fn Pool.release(edit self, now: Moment, random_below: fn(Int) -> Int) -> List<Batch<T>>
+    fails GapTooLong {
   spec before = old @held
   spec due = now.round_down((old @policy).interval)
   spec needed = (old @policy).min_contributors
   spec has_run = old @last_round is some(previous) and due <= previous
   spec unreleased = left_by(before, due, needed)
 
+  // It's refused just when the gap is over the limit, and then it changes and draws nothing.
+  claim fails
+    == (old @last_round is some(previous)
+      and due.micros() - previous.micros() > max(max_gap.micros(), 2 * @policy.interval.micros()))
+  claim if fails GapTooLong(refusal) {
+    refusal.last_round == old @last_round and refusal.due_round == due
+  }
+
+  claim if fails { identical(self, old self) and drawn().is_empty() }
+
   // A batch has exactly the values of its category, from enough different contributors.
-  claim every batch in result { is_batch_of(batch, before, due, needed) }
+  claim if succeeds {
+    every batch in result { is_batch_of(batch, before, due, needed) }
+  }
 
   // Its order is the one that the supplied numbers choose, whatever its size.
-  claim are_shuffled(result, before, due, drawn())
+  claim if succeeds { are_shuffled(result, before, due, drawn()) }
 
   // Each of its values has waited in full for each narrower category on its path.
-  claim every batch in result {
-    every report in waiting_in(before, batch.category, due) {
-      batch.released_at.micros() - report.joined.micros()
-        >= (report.path.size - batch.category.size) * report.wait.micros()
+  claim if succeeds {
+    every batch in result {
+      every report in waiting_in(before, batch.category, due) {
+        batch.released_at.micros() - report.joined.micros()
+          >= (report.path.size - batch.category.size) * report.wait.micros()
+      }
     }
   }
 
   // Its time is a multiple of the interval, unless that would be before the earliest Moment.
-  claim every batch in result {
-    batch.released_at.micros()
-      == max(now.micros() - now.micros().floor_mod(@policy.interval.micros()), -(1 << 59))
+  claim if succeeds {
+    every batch in result {
+      batch.released_at.micros()
+        == max(now.micros() - now.micros().floor_mod(@policy.interval.micros()), -(1 << 59))
+    }
   }
 
   // Batches are in order of category, and none comes twice.
-  claim every j in 0..result.size {
-    every i in 0..j { result[i].category < result[j].category }
+  claim if succeeds {
+    every j in 0..result.size {
+      every i in 0..j { result[i].category < result[j].category }
+    }
   }
 
   // A round is only run once.
-  claim if has_run { result.is_empty() and identical(self, old self) } else { @last_round == due }
+  claim if has_run { succeeds and result.is_empty() and identical(self, old self) }
+  claim has_run or fails or @last_round == due
 
   // It releases every category that's full.
-  claim has_run or every report in before {
+  claim has_run or fails or every report in before {
     if is_in_full_category(report, before, due, needed) {
       any batch in result { batch.category == report.path[report.level..] }
     }
   }
 
   // What it released is gone, the rest has only aged, and each discard is counted.
-  claim has_run or identical(@held, all_aged(unreleased, due))
-  claim has_run or @held.size + @discarded_count == unreleased.size + old @discarded_count
+  claim has_run or fails or identical(@held, all_aged(unreleased, due))
+  claim has_run or fails or @held.size + @discarded_count == unreleased.size + old @discarded_count
   claim identical(self, Pool {
     ..old self,
     held: @held,
@@ -155,7 +188,12 @@ pub fn Pool.release(edit self, now: Moment, random_below: fn(Int) -> Int) -> Lis
   })
 
   round = now.round_down(@policy.interval)
-  if @last_round is some(last) and round <= last { return [] }
+  if @last_round is some(last) {
+    if round <= last { return [] }
+    if round - last > max(max_gap, 2 * @policy.interval) {
+      fail GapTooLong { last_round: last, due_round: round }
+    }
+  }
 
   batches = batching.full_batches(@held, round, @policy.min_contributors, random_below)
   released = Set.of(batches.map(batch => batch.category))

@@ -51,7 +51,7 @@ fn write_alone<T: Owned + Copy>(policy: Policy, author: Text, calls: [Call<T>]) 
       }
       :release(now) => {
         proof pool.one_author_counts_once(author)
-        published.append(pool.release(now, sides => Dice.roll(sides)))
+        published.append(pool.release(now, sides => Dice.roll(sides)) catch _ { continue })
       }
     }
   }
@@ -154,14 +154,15 @@ fn release_both<T: Owned + Copy>(
   spec in_b = b.reports()
   spec round = now.round_down(a.policy.interval)
   spec needed = a.policy.min_contributors
-  spec has_run = a.latest_round() is some(previous) and round <= previous
+  spec is_skipped = a.latest_round() is some(previous)
+    and (round <= previous or round - previous > max(90 * 24h, 2 * a.policy.interval))
 
-  from_a = a.release(now, sides => Dice.roll(sides))
+  from_a = a.release(now, sides => Dice.roll(sides)) catch _ { [] }
   spec draws_a = drawn()
-  from_b = b.release(now, sides => Dice.roll(sides))
+  from_b = b.release(now, sides => Dice.roll(sides)) catch _ { [] }
   spec draws_b = drawn()[draws_a.size..]
 
-  proof if has_run {
+  proof if is_skipped {
     prove identical(a, old a) and identical(b, old b)
     prove differ_only_in_names(a, b, aliases)
   } else {
@@ -179,7 +180,7 @@ fn release_both<T: Owned + Copy>(
   }
 
   // The claim about the pools isn't proved if its steps share a block with these, about draws.
-  proof if not has_run {
+  proof if not is_skipped {
     likeness.categories_agree(in_a, in_b, aliases, round, needed, from_a, from_b)
     likeness.orders_agree(in_a, in_b, aliases, round, from_a, from_b, draws_a, draws_b)
   }
@@ -211,6 +212,13 @@ fn uses_the_supplied_numbers<T: Owned + Copy>(edit pool: Pool<T>, now: Moment) {
   claim not any shuffle.draw(limit) returned picked {
     not any Dice.roll(sides) returned number { sides == limit and number == picked.number }
   }
+
+  _ = pool.release(now, sides => Dice.roll(sides))
+}
+
+// A refused release leaves everything as if it had never been called.
+fn refusal_leaves_no_trace<T: Owned + Copy>(edit pool: Pool<T>, now: Moment) {
+  claim if fails { identical(pool, old pool) and Dice.roll.calls.size == 0 }
 
   _ = pool.release(now, sides => Dice.roll(sides))
 }
@@ -301,4 +309,5 @@ fn prove_for<T: Owned + Copy>(policy: Policy, arrivals: [Arrival<T>]) {
   }
 
   uses_the_supplied_numbers(edit pool, Moment.epoch())
+  refusal_leaves_no_trace(edit pool, Moment.epoch())
 }

@@ -1,6 +1,7 @@
 // One wrong date mustn't stop a pool, and a real outage mustn't either.
 
-import company { Policy, Pool }
+import bytes
+import company { GapTooLong, Policy, Pool }
 
 fn day(number: Int) -> Moment { Moment.epoch() + number * 24h }
 
@@ -12,11 +13,51 @@ fn feedback_box() -> Pool<Text> {
   pool
 }
 
+fn expect_refused(edit pool: Pool<Text>, now: Moment, last_round: Moment, due_round: Moment) {
+  saved = bytes.encode(pool)
+  expect pool.release(now, _ => panic("a refused release drew a number")) fails GapTooLong(refusal)
+    and refusal == GapTooLong { last_round, due_round }
+  expect bytes.encode(pool) == saved
+}
+
 test "a release that's dated decades ahead loses no value, and stops no round" {
   var pool = feedback_box()
-  _ = pool.release(day(20_000), _ => 0)
+  expect_refused(edit pool, day(20_000), day(1), day(20_000))
   pool.submit("b", "bob", ["Acme"], day(1) + 12h)
   batches = pool.release(day(2), _ => 0)
   expect batches.size == 1 and batches[0].released_at == day(2)
   expect batches[0].values.sorted() == ["a", "b"]
+}
+
+test "a refused release draws no number for a category that's full" {
+  var pool = feedback_box()
+  pool.submit("b", "bob", ["Acme"], day(1) + 12h)
+  expect_refused(edit pool, day(200) + 5h, day(1), day(200))
+}
+
+test "a gap of 90 days is run, however late in its interval" {
+  var pool = feedback_box()
+  expect pool.release(day(91) + 23h + 59m, _ => 0) == []
+  expect pool.held_count() == 0 and pool.discarded_count == 1
+}
+
+test "a gap of 91 days is refused, after a restart too" {
+  var pool = feedback_box()
+  if each(false, true) { pool = try bytes.try_decode<Pool<Text>>(bytes.encode(pool)) }
+  expect_refused(edit pool, day(92), day(1), day(92))
+}
+
+test "a pool with long intervals may miss one round, but not two" {
+  var pool = Pool<Text>.new(Policy { min_contributors: 1, wait: 72h, interval: 100 * 24h })
+  expect pool.release(day(100), _ => 0) == []
+  pool.submit("a", "ann", ["Acme"], day(100))
+  expect_refused(edit pool, day(400), day(100), day(400))
+  expect pool.release(day(399), _ => 0).map(batch => batch.released_at) == [day(300)]
+}
+
+test "neither a first round nor a date in the past is refused" {
+  var pool = Pool<Text>.new(Policy { min_contributors: 2, wait: 72h, interval: 24h })
+  expect pool.release(day(20_000), _ => 0) == []
+  expect pool.release(day(5), _ => 0) == []
+  expect pool.next_round(day(5)) == day(20_001)
 }
