@@ -40,7 +40,7 @@ fn main() {
 |-|-|
 | `Pool<T>.new(policy)` | Makes an empty pool for values of your own type. |
 | `submit(value, contributor, path, now)` | Holds a value. The path goes from narrowest to broadest, and an empty one fails with `EmptyPath`. Add `wait: 168h` to replace the policy's wait for this value. |
-| `release(now, random_below)` | Runs the round that's due, if there is one, and returns a `Batch { category, released_at, values }` for each full category. |
+| `release(now, random_below)` | Runs the round that's due, if there is one, and returns a `Batch { category, released_at, values }` for each full category. It fails with `GapTooLong { last_round, due_round }` if that round is too long after the last. Add `max_gap: 200 * 24h` to replace the limit of 90 days for this call. |
 | `next_round(now)` | Gives the first round after `now`. It passes over one that's already due, so call `release(now, …)` first. Calling `release` more often does no harm. |
 | `held_count()`, `discarded_count` | Count the values that are waiting, and those that never found company. |
 | `bytes.encode(pool)`, `bytes.try_decode<Pool<T>>(saved)` | Save and restore a pool, if T is `Bytes`. Restoring gives none if the save has no checksum or fails it. The checksum covers all but the values themselves. |
@@ -57,11 +57,31 @@ A batch's `category` is what's left of the path, such as `["Engineering", "Acme"
 every held value, and needs room for two more copies of it. With a million short comments, it takes
 one or two seconds and about 1 GB.
 
+## Wrong dates and outages
+A pool can't tell a wrong clock from a long outage. So `release` is refused if the round that's due
+is more than **90 days** after the last one that was run. That limit, or one that you pass, counts
+as two intervals if it's shorter. A refused call changes nothing, and asks for no random number.
+Call `release` each round even when the pool is empty, or a quiet spell counts as an outage.
+
+**A smaller error still goes unnoticed, and so does a wrong first round,** which has nothing to go
+by. Either ends waits early, and nothing more is released until that date.
+
+If the clock was wrong, set it right, and the next call works. After a real outage, every call is
+refused until one passes a limit that covers the gap. Have a person check the clock and say how
+long the outage was, and then make that one call:
+
+```stet
+// The operator has confirmed that the last round was no more than 200 days ago.
+batches = pool.release(Clock.now(), n => Random.below(n), max_gap: 200 * 24h)
+```
+
+Save the pool and publish those batches, as for any round. The pool doesn't remember the limit.
+Don't work one out from the refusal and retry, since that would let every wrong date through.
+
 ## What's left to you
 - **Give each person one id.** Ids are compared exactly, so "Ann" and "ann" count as two. People who
   collude, or who can make up ids, can fill a category and pick out the value that isn't theirs.
-- **Pass the real time.** A pool has no clock, so a `release` that's dated ahead ends waits early,
-  and nothing more is released until that date.
+- **Pass the real time.** A pool has no clock, and only refuses a `release` that's dated far ahead.
 - **Supply unpredictable randomness.** Anyone who knows a seed can undo the shuffle, and learn the
   order of arrival.
 - **Publish only batches.** A saved pool says who wrote what, and the two counts show when.

@@ -38,11 +38,9 @@ pub data GapTooLong { last_round: Moment, due_round: Moment }
 
 GapTooLong is Shown {
   fn text(self) -> Text {
-    "the round of {@due_round} is too long after that of {@last_round}: check the clock"
+    "the round of {@due_round} is more than max_gap after the last, of {@last_round}"
   }
 }
-
-const max_gap = 90 * 24h
 
 // The values that are waiting for company.
 pub type Pool<T: Owned + Copy> {
@@ -111,11 +109,17 @@ pub fn Pool.submit(
 // that's full, sorted by category. Of the values that are left, those whose wait has passed move up
 // or are discarded.
 //
-// `now` has to be the real time, since a later one ends waits early. A round that's more than 90
-// days and more than two intervals after the last one is refused, and nothing changes.
+// `now` has to be the real time, since a later one ends waits early. A round that's more than
+// `max_gap` and more than two intervals after the last one is refused, and nothing changes. To go
+// on after an outage, have someone check the clock, and pass a longer `max_gap` for that one call.
+//
 // `random_below(n)` has to return an unpredictable number from 0 to n - 1, as `Random.below` does.
-pub fn Pool.release(edit self, now: Moment, random_below: fn(Int) -> Int) -> List<Batch<T>>
-    fails GapTooLong {
+pub fn Pool.release(
+  edit self,
+  now: Moment,
+  random_below: fn(Int) -> Int,
+  max_gap: Duration = 90 * 24h,
+) -> List<Batch<T>> fails GapTooLong {
   spec before = old @held
   spec due = now.round_down((old @policy).interval)
   spec needed = (old @policy).min_contributors

@@ -169,9 +169,10 @@ test "a submission's own wait replaces the policy's, and is rounded up to whole 
 
 test "a round that comes years late skips no category" {
   var pool = hourly(2)
+  if each(false, true) { expect run(edit pool, 0h) == [] }
   pool.submit("a", "ann", search, at(5m))
   pool.submit("m", "max", mobile, at(5m))
-  expect run(edit pool, 100_000h) == []
+  expect pool.release(at(100_000h), _ => 0, max_gap: 100_000h) == []
   expect run(edit pool, 100_001h) == ["Engineering/Acme: a m"]
 }
 

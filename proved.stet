@@ -30,7 +30,7 @@ pub port Dice {
   roll(sides: Int) -> Int
 }
 
-pub type Call<T: Owned + Copy> = submit(T, List<Text>, Moment, Period?) | release(Moment)
+pub type Call<T: Owned + Copy> = submit(T, List<Text>, Moment, Period?) | release(Moment, Duration)
 
 // Someone who writes alone is never published, whatever they submit and whatever the clock does.
 fn write_alone<T: Owned + Copy>(policy: Policy, author: Text, calls: [Call<T>]) -> List<Batch<T>> {
@@ -49,9 +49,9 @@ fn write_alone<T: Owned + Copy>(policy: Policy, author: Text, calls: [Call<T>]) 
       :submit(value, path, now, wait) => pool.submit(value, author, path, now, wait) catch _ {
         continue
       }
-      :release(now) => {
+      :release(now, max_gap) => {
         proof pool.one_author_counts_once(author)
-        published.append(pool.release(now, sides => Dice.roll(sides)) catch _ { continue })
+        published.append(pool.release(now, sides => Dice.roll(sides), max_gap) catch _ { continue })
       }
     }
   }
@@ -69,7 +69,7 @@ data Arrival<T: Owned + Copy> {
   other_time: Moment,
 }
 
-type Event<T: Owned + Copy> = submit(Arrival<T>) | release(Moment)
+type Event<T: Owned + Copy> = submit(Arrival<T>) | release(Moment, Duration)
 
 spec fn Arrival.stays_in_interval(self, interval: Period) -> Bool {
   @time.micros().floor_div(interval.micros()) == @other_time.micros().floor_div(interval.micros())
@@ -112,7 +112,7 @@ fn play_twice<T: Owned + Copy>(
 
     match event {
       :submit(arrival) => submit_to_both(edit a, edit b, aliases, arrival)
-      :release(now) => _ = release_both(edit a, edit b, aliases, now)
+      :release(now, max_gap) => _ = release_both(edit a, edit b, aliases, now, max_gap)
     }
   }
 
@@ -144,6 +144,7 @@ fn release_both<T: Owned + Copy>(
   edit b: Pool<T>,
   aliases: Map<Text, Text>,
   now: Moment,
+  max_gap: Duration,
 ) -> (List<Batch<T>>, List<Batch<T>>) {
   proved require is_renaming(aliases), differ_only_in_names(a, b, aliases)
 
@@ -155,11 +156,11 @@ fn release_both<T: Owned + Copy>(
   spec round = now.round_down(a.policy.interval)
   spec needed = a.policy.min_contributors
   spec is_skipped = a.latest_round() is some(previous)
-    and (round <= previous or round - previous > max(90 * 24h, 2 * a.policy.interval))
+    and (round <= previous or round - previous > max(max_gap, 2 * a.policy.interval))
 
-  from_a = a.release(now, sides => Dice.roll(sides)) catch _ { [] }
+  from_a = a.release(now, sides => Dice.roll(sides), max_gap) catch _ { [] }
   spec draws_a = drawn()
-  from_b = b.release(now, sides => Dice.roll(sides)) catch _ { [] }
+  from_b = b.release(now, sides => Dice.roll(sides), max_gap) catch _ { [] }
   spec draws_b = drawn()[draws_a.size..]
 
   proof if is_skipped {
@@ -207,24 +208,24 @@ spec fn differ_only_in_names<T: Owned + Copy>(
 }
 
 // A round asks the user's randomness once for each draw, and draws only what it was told.
-fn uses_the_supplied_numbers<T: Owned + Copy>(edit pool: Pool<T>, now: Moment) {
+fn uses_the_supplied_numbers<T: Owned + Copy>(edit pool: Pool<T>, now: Moment, max_gap: Duration) {
   claim if succeeds { Dice.roll.calls.size == shuffle.draw.calls.size }
   claim not any shuffle.draw(limit) returned picked {
     not any Dice.roll(sides) returned number { sides == limit and number == picked.number }
   }
 
-  _ = pool.release(now, sides => Dice.roll(sides))
+  _ = pool.release(now, sides => Dice.roll(sides), max_gap)
 }
 
 // A refused release leaves everything as if it had never been called.
-fn refusal_leaves_no_trace<T: Owned + Copy>(edit pool: Pool<T>, now: Moment) {
+fn refusal_leaves_no_trace<T: Owned + Copy>(edit pool: Pool<T>, now: Moment, max_gap: Duration) {
   claim if fails { identical(pool, old pool) and Dice.roll.calls.size == 0 }
 
-  _ = pool.release(now, sides => Dice.roll(sides))
+  _ = pool.release(now, sides => Dice.roll(sides), max_gap)
 }
 
 // Once a pool has run a round, no date can put off its next one by more than 90 days, or by two
-// intervals if that's longer. `now` is the real time.
+// intervals if that's longer, unless the caller passes a limit. `now` is the real time.
 fn wrong_date_never_stops_it<T: Owned + Copy>(edit pool: Pool<T>, date: Moment, now: Moment) {
   spec interval = (old pool).policy.interval.micros()
 
@@ -238,12 +239,12 @@ fn wrong_date_never_stops_it<T: Owned + Copy>(edit pool: Pool<T>, date: Moment, 
 
 // The other claims are about calls that return, so a round that crashed every time would meet them
 // all, and hold its values forever.
-fn round_never_panics<T: Owned + Copy>(edit pool: Pool<T>, now: Moment) {
+fn round_never_panics<T: Owned + Copy>(edit pool: Pool<T>, now: Moment, max_gap: Duration) {
   require pool.discarded_count + pool.held_count() <= 1 << 56
 
   claim never panics
 
-  _ = pool.release(now, sides => Dice.roll(sides).floor_mod(sides))
+  _ = pool.release(now, sides => Dice.roll(sides).floor_mod(sides), max_gap)
 }
 
 fn submission_never_panics<T: Owned + Copy>(edit pool: Pool<T>, arrival: Arrival<T>) {
@@ -301,13 +302,13 @@ fn prove_for<T: Owned + Copy>(policy: Policy, arrivals: [Arrival<T>]) {
   _ = write_alone<T>(policy, "", [])
   _ = play_twice<T>(policy, Map(), [])
   var pool = Pool<T>.new(policy)
-  round_never_panics(edit pool, Moment.epoch())
+  round_never_panics(edit pool, Moment.epoch(), 0s)
   wrong_date_never_stops_it(edit pool, Moment.epoch(), Moment.epoch())
   for arrival in arrivals {
     _ = submit_at_either_time(pool, arrival)
     submission_never_panics(edit pool, arrival)
   }
 
-  uses_the_supplied_numbers(edit pool, Moment.epoch())
-  refusal_leaves_no_trace(edit pool, Moment.epoch())
+  uses_the_supplied_numbers(edit pool, Moment.epoch(), 0s)
+  refusal_leaves_no_trace(edit pool, Moment.epoch(), 0s)
 }

@@ -61,3 +61,29 @@ test "neither a first round nor a date in the past is refused" {
   expect pool.release(day(5), _ => 0) == []
   expect pool.next_round(day(5)) == day(20_001)
 }
+
+test "a longer limit gets a pool past an outage, and is for that call alone" {
+  var pool = feedback_box()
+  expect pool.release(day(200), _ => 0, max_gap: 198 * 24h) fails GapTooLong { .. }
+  expect pool.release(day(200), _ => 0, max_gap: 199 * 24h) == []
+  expect pool.held_count() == 0 and pool.discarded_count == 1
+  expect_refused(edit pool, day(291), day(200), day(291))
+  expect pool.release(day(290), _ => 0) == []
+  expect pool.next_round(day(0)) == day(291)
+}
+
+test "a limit that's shorter than two intervals counts as two" {
+  max_gap = each(1h, 0s, -1h)
+  var pool = feedback_box(), other = feedback_box()
+  expect pool.release(day(3), _ => 0, max_gap) == []
+  expect pool.held_count() == 1 and pool.next_round(day(0)) == day(4)
+  expect other.release(day(4), _ => 0, max_gap) fails GapTooLong { .. }
+}
+
+test "the longest gap of all is refused or run by the same rule" {
+  (earliest, latest) = (day(0) - (1 << 59) * 1us, day(0) + (1 << 59) * 1us)
+  var pool = Pool<Text>.new(Policy { min_contributors: 2, wait: 1h, interval: 1us })
+  expect pool.release(earliest, _ => 0) == []
+  expect pool.release(latest, _ => 0, latest - earliest - 1us) fails GapTooLong { .. }
+  expect pool.release(latest, _ => 0, latest - earliest) == []
+}
