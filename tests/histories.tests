@@ -2,7 +2,7 @@
 // and each value is the position of its submission, so that a test can trace it.
 
 import bytes
-import company { Batch, Policy, Pool }
+import company { Batch, GapTooLong, Policy, Pool }
 import random
 
 const paths: List<List<Text>> = [
@@ -16,8 +16,8 @@ const paths: List<List<Text>> = [
 
 pub data Submission { contributor: Text, path: List<Text>, arrived: Int, own_wait: Int? }
 
-// A position in `submissions`, a time to release, or saving and restoring the pool.
-pub type Step = submit(Int) | release(Int) | restart
+// A position in `submissions`, a time to release and any limit, or saving and restoring the pool.
+pub type Step = submit(Int) | release(Int, Int?) | restart
 
 pub data History {
   needed: Int,
@@ -33,29 +33,38 @@ pub data Draw { below: Int, answer: Int }
 // All that could be seen of one call to `release`, and of the pool after it.
 pub data Call {
   time: Int,
+  max_gap: Int?,
   submitted_count: Int,
   draws: List<Draw>,
   batches: List<Batch<Int>>,
+  refusal: GapTooLong?,
   held: Int,
   discarded: Int,
 }
 
+pub const day = 24 * 60
+
 pub fn at(minutes: Int) -> Moment { Moment.epoch() + minutes * 1m }
 
-// The clock mostly creeps forward, but sometimes leaps ahead or steps back.
+// The clock mostly creeps forward, but sometimes leaps ahead or steps back. Now and then there's
+// an outage of about 90 days, or one call with a date that's decades ahead.
 pub fn History.new(seed: Int) -> History {
   var rng = random.new(seed)
   (needed, interval, wait) = (rng.between(1, 4), rng.between(1, 6), rng.between(1, 12))
   var submissions = List<Submission>(), steps = List<Step>(), time = -40
   for _ in 0..80 {
     time += if rng.chance(0.1) { rng.between(-15, 40) } else { rng.below(3) }
+    if rng.chance(0.03) { time += 90 * day + rng.between(-10, 5) }
     if rng.chance(0.5) {
       (contributor, path) = ("{rng.below(5)}", paths[rng.below(paths.size)])
       own_wait = if rng.chance(0.3) { some(rng.between(1, 25)) } else { none }
       steps.push(:submit(submissions.size))
       submissions.push(Submission { contributor, path, arrived: time, own_wait })
+    } else if rng.chance(0.03) {
+      steps.push(:release(time + 20_000 * day, none))
     } else {
-      steps.push(:release(time))
+      limits = [none, none, some(rng.between(-2, 40)), some(1000 * day)]
+      steps.push(:release(time, limits[rng.below(limits.size)]))
     }
   }
 
@@ -75,16 +84,24 @@ pub fn History.play(self) -> List<Call> {
         pool.submit(id, contributor, path, at(arrived), own_wait.map(minutes => minutes * 1m))
         submitted_count += 1
       }
-      :release(time) => {
-        var draws = List<Draw>()
-        batches = pool.release(at(time), below => {
-          answer = rng.below(below)
-          draws.push(Draw { below, answer })
-          answer
-        })
+      :release(time, max_gap) => {
+        var draws = List<Draw>(), refusal: GapTooLong? = none
+        batches = release_noting_draws(edit pool, time, max_gap, edit rng, edit draws) catch e {
+          refusal = e
+          []
+        }
 
         (held, discarded) = (pool.held_count(), pool.discarded_count)
-        calls.push(Call { time, submitted_count, draws, batches, held, discarded })
+        calls.push(Call {
+          time,
+          max_gap,
+          submitted_count,
+          draws,
+          batches,
+          refusal,
+          held,
+          discarded,
+        })
       }
       :restart => {
         pool =
@@ -94,6 +111,30 @@ pub fn History.play(self) -> List<Call> {
   }
 
   calls
+}
+
+fn release_noting_draws(
+  edit pool: Pool<Int>,
+  time: Int,
+  max_gap: Int?,
+  edit rng: random.Rng,
+  edit draws: List<Draw>,
+) -> List<Batch<Int>> {
+  limit = max_gap else return pool.release(at(time), below => draw(below, edit rng, edit draws))
+  pool.release(at(time), below => draw(below, edit rng, edit draws), limit * 1m)
+}
+
+fn draw(below: Int, edit rng: random.Rng, edit draws: List<Draw>) -> Int {
+  answer = rng.below(below)
+  draws.push(Draw { below, answer })
+  answer
+}
+
+test "the histories have refusals, both with a limit and with none" {
+  calls = List.filled_by(20, seed => History(seed).play()).flat_map(played => played)
+  refused = calls.filter(call => call.refusal is not none)
+  expect refused.any(call => call.max_gap is none) and refused.any(call => call.max_gap is not none)
+  expect refused.size < calls.size / 4
 }
 
 test "the histories reach every level of a path, and discards" {

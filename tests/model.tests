@@ -1,7 +1,7 @@
 // Checks generated histories against the spec's promises, and against a plain model.
 
-import company { Batch }
-import ./histories { Draw, History, Submission, at }
+import company { Batch, GapTooLong }
+import ./histories { Draw, History, Submission, at, day }
 
 // These are the spec's promises, judged from what went in and what came out, with no model.
 test "no history exposes anyone" (seed: Int) {
@@ -26,11 +26,13 @@ test "no history exposes anyone" (seed: Int) {
   }
 }
 
+const never_run = -1_000_000
+
 data Waiter { id: Int, contributor: Text, path: List<Text>, from: Int, until: Int }
 
 test "the pool agrees with a plain model" (seed: Int) {
   history = History(seed)
-  var waiters = List<Waiter>(), admitted = 0, last_round = -1_000_000
+  var waiters = List<Waiter>(), admitted = 0, last_round = never_run
   for call in history.play() {
     for id in admitted..call.submitted_count {
       Submission { contributor, path, arrived, .. } = history.submissions[id]
@@ -42,6 +44,14 @@ test "the pool agrees with a plain model" (seed: Int) {
     admitted = call.submitted_count
     var round = call.time
     while round % history.interval != 0 { round -= 1 }
+    limit = max(call.max_gap else (90 * day), 2 * history.interval)
+    if last_round != never_run and round - last_round > limit {
+      expect call.refusal == GapTooLong { last_round: at(last_round), due_round: at(round) }
+      expect call.draws.is_empty() and call.held == waiters.size
+      continue
+    }
+
+    expect call.refusal is none
     var expected = if round > last_round { model_round(edit waiters, history, round) } else { [] }
 
     last_round = max(round, last_round)

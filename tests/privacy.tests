@@ -28,7 +28,7 @@ fn move_arrivals_within_intervals(edit history: History, edit rng: random.Rng) {
 fn reorder_submissions(edit history: History, edit rng: random.Rng) {
   var start = 0
   for end in 0..history.steps.size {
-    if history.steps[end] is :release(_) {
+    if history.steps[end] is :release(_, _) {
       rng.shuffle(edit history.steps[start..end])
       start = end + 1
     }
