@@ -121,6 +121,10 @@ already at a later one, they'd be upgraded again. So read that save once through
   batches come sorted by category.
 - A round releases every full category once, and what it releases leaves the pool. Any other value
   stays, unless its wait in its last category has passed. Then it's discarded, and counted.
+- A release is refused exactly when the gap is over both the limit and two intervals, and gives the
+  last round and the due one. It then leaves the pool as it was, and never calls `random_below`.
+- Unless you pass a limit, a call within 90 days of the last round is never refused. And once a
+  round has run, no one call can put off the next by more than 90 days, or two intervals if longer.
 - Every batch, of any size, is in the order that its own draws choose, and those are numbers that
   `random_below` returned. Each order of different values comes from exactly one way to draw, so
   fair draws favor none, whatever the order of arrival was.
@@ -133,12 +137,12 @@ already at a later one, they'd be upgraded again. So read that save once through
 
 **Where the proofs stop**
 - They hold whatever `random_below` answers, as long as it doesn't run another pool's round. They
-  take the times that you pass on trust, and say nothing of how long a call takes.
+  take the times and limits that you pass on trust, and say nothing of how long a call takes.
 - Stet proves generic code one type at a time. [proved.stet](proved.stet) does so for `Text`, `Int`,
   an empty record, and a variant that holds a float or a Map. Saving is proved for the first three.
   The package never looks inside a value, but that isn't a proof for your type. To get one, put the
   claim that you rely on in your own function that calls the pool, as in
-  `claim every batch in result { batch.released_at <= now }`.
+  `claim if succeeds { every batch in result { batch.released_at <= now } }`.
 
 **Only tested**
 - That submitting in another order between two rounds changes nothing but the order inside a batch.
@@ -153,4 +157,4 @@ already at a later one, they'd be upgraded again. So read that save once through
 **Checked at run time:** `min_contributors`, `wait` and `interval` have to be positive, and
 `random_below(n)` has to return a number from 0 to n - 1. Anything else panics, so check numbers
 from outside with `Quorum.of(n)` and `Period.of(duration)`, which return none instead. A
-pool that's being restored is tested against its checksum.
+pool that's being restored has to have a checksum, and is tested against it.

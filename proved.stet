@@ -234,6 +234,11 @@ fn wrong_date_never_stops_it<T: Owned + Copy>(edit pool: Pool<T>, date: Moment, 
       <= max(now, last).micros() + interval + max((90 * 24h).micros(), 2 * interval)
   }
 
+  // Nor does that limit get in the way of a first round, or of one within 90 days.
+  claim if fails {
+    (old pool).latest_round() is some(last) and date - last > 90 * 24h
+  }
+
   _ = pool.release(date, sides => Dice.roll(sides))
 }
 
@@ -261,7 +266,8 @@ fn save_and_restore<T: Owned + Copy + Bytes<bytes.Anywhere>>(pool: Pool<T>) -> P
   bytes.try_decode<Pool<T>>(bytes.encode(pool))
 }
 
-// Whatever the bytes are, a pool only comes out of them if it has a checksum and passes it.
+// Whatever the bytes are, a pool only comes out of them if it has a checksum and passes it. This
+// follows from Pool's own claim, and is here to stop that from being loosened.
 fn restore<T: Owned + Copy + Bytes<bytes.Anywhere>>(saved: [u8]) -> Pool<T>? {
   claim if result is some(pool) { pool.passes_checksum() }
 
