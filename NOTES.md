@@ -1,16 +1,7 @@
 # Notes
 
 ## Open questions
-- **Should a contributor's repeats all be released?** Here they are: they count as one contributor,
-  and none is dropped. So one person can supply most of a batch, and a survey that wants one answer
-  each has to refuse the second itself.
-- **Who states the wait?** Here the policy does, and a submission may state its own instead. It
-  applies afresh in each category of the path, including the last, before the value is discarded.
-- **Does a value that has moved up still count in the category that it left?** Here it doesn't. Nor
-  does a value count toward a broader category that it hasn't reached.
-- **Should damage to a saved value be noticed?** Here it isn't, so a changed answer is released as
-  it reads. Noticing would take calls of the package's own to save and restore, with a checksum of
-  all the bytes.
+None.
 
 ## Rules that must always hold
 1. My value is only released among those of enough different people, and nobody counts twice.
@@ -26,6 +17,15 @@
 9. A refused release leaves everything as if it had never been called.
 
 ## Other rules
+- All of a contributor's repeats are released, and count as one contributor. So one person can supply
+  most of a batch, and a survey that wants one answer each has to refuse the second itself.
+- The policy states the wait, unless a submission states its own. It starts afresh in each category
+  of the path, including the last.
+- A value counts only in the category that it's in now, and not in one that it has left or hasn't
+  reached.
+- Damage to a saved value itself isn't noticed, so a changed answer is released as it reads.
+- The gap is measured between rounds, so how late a call comes in its interval doesn't count. A limit
+  of zero or less counts as two intervals, like any other that's too short.
 - A wait is rounded up to whole intervals, and a value gets a last try in the round in which it ends.
 - A value that arrives exactly at a round's time joins the round after.
 - Missed rounds aren't made up. A late call runs one round, which moves a value by one category at

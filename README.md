@@ -64,10 +64,11 @@ as two intervals if it's shorter. A refused call changes nothing, and asks for n
 Call `release` each round even when the pool is empty, or a quiet spell counts as an outage.
 
 **A smaller error still goes unnoticed, and so does a wrong first round,** which has nothing to go
-by. Either ends waits early, and nothing more is released until that date.
+by. If either is dated ahead, it ends waits early, and nothing more is released until that date.
+Nor does `submit` check its date, so a value that's dated ahead is held until then.
 
-If the clock was wrong, set it right, and the next call works. After a real outage, every call is
-refused until one passes a limit that covers the gap. Have a person check the clock and say how
+If a refusal came from a wrong clock, set it right, and carry on. After a real outage, each round is
+refused until a call passes a limit that covers the gap. Have a person check the clock and say how
 long the outage was, and then make that one call:
 
 ```stet
