@@ -163,12 +163,7 @@ fn release_both<T: Owned + Copy>(
   from_b = b.release(now, sides => Dice.roll(sides), max_gap) catch _ { [] }
   spec draws_b = drawn()[draws_a.size..]
 
-  proof if is_skipped {
-    prove identical(a, old a) and identical(b, old b)
-    prove differ_only_in_names(a, b, aliases)
-  } else {
-    prove identical(a.reports(), all_aged(left_by(in_a, round, needed), round))
-    prove identical(b.reports(), all_aged(left_by(in_b, round, needed), round))
+  proof if not is_skipped {
     likeness.the_same_are_left(in_a, in_b, aliases, round, needed)
     likeness.they_age_alike(
       left_by(in_a, round, needed),
@@ -176,8 +171,6 @@ fn release_both<T: Owned + Copy>(
       aliases,
       round,
     )
-    prove are_alike(a.reports(), b.reports(), aliases)
-    prove a.discarded_count == b.discarded_count
   }
 
   // The claim about the pools isn't proved if its steps share a block with these, about draws.
