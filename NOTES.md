@@ -4,26 +4,39 @@
 None.
 
 ## Rules that must always hold
-1. My value is only released among those of enough different people, and nobody counts twice.
+1. My value is never released among fewer different people than I asked for, or than its category
+   or the policy requires, and nobody counts twice.
 2. What's released doesn't say who I am or when I wrote, by its contents or by its order. Its time
-   can only narrow an arrival down to an interval.
-3. My value is only released under a category on my path, and never under a broader one until my
-   wait has passed in each narrower one.
+   can only narrow an arrival down to an interval. Nor do a batch's fields or order show which
+   values asked for more.
+3. My value is only released under a category on my path, and never under a broader one until it has
+   had its whole wait in each narrower one.
 4. Values are only released in rounds at fixed intervals, so submitting never sets off a release.
-5. My value is released at most once, and in the first round in which its category is full.
+5. My value is released at most once, and in the first round in which it belongs to a group, of the
+   values waiting in its category, that has enough different people for every value in it.
 6. My value is discarded only after it has waited in every category on its path, and is then gone.
 7. Saving and restoring a pool changes none of this.
 8. A save is only restored if it has a checksum and passes it.
 9. A refused release leaves everything as if it had never been called.
+10. In any round, my asking for more never holds back values that would be enough without mine.
 
 ## Other rules
 - All of a contributor's repeats are released, and count as one contributor. So one person can supply
   most of a batch, and a survey that wants one answer each has to refuse the second itself.
-- The policy states the wait, unless a submission states its own. It starts afresh in each category
-  of the path, including the last.
+- A value's wait in a category is its submission's own, else the category's, else the policy's. It
+  starts afresh in each category of the path, including the last.
+- Terms apply to their category alone, and are fixed for the pool's life. They're read back sorted
+  by category. An entry that gives neither a wait nor a minimum is accepted, and changes nothing.
+- Terms are refused for their first entry that has an empty category, repeats a category, or has a
+  minimum below the policy's, tried in that order. Of two for one category, the later is the repeat.
+- A round releases the largest group that rule 5 allows from each category. A value that's left out
+  counts for nothing in that batch, and waits, moves up or is discarded as if there had been none.
+- A writer's minimum belongs to one value, and not to their others. One that's below the category's
+  is accepted, and lowers nothing.
 - A value counts only in the category that it's in now, and not in one that it has left or hasn't
   reached.
-- Damage to a saved value itself isn't noticed, so a changed answer is released as it reads.
+- Damage to saved terms or a writer's minimum is noticed. Damage to a saved value itself isn't, so a
+  changed answer is released as it reads.
 - The gap is measured between rounds, so how late a call comes in its interval doesn't count. A limit
   of zero or less counts as two intervals, like any other that's too short.
 - A wait is rounded up to whole intervals, and a value gets a last try in the round in which it ends.
