@@ -2,6 +2,7 @@ import bytes { Bytes }
 import codec
 import company { Batch, Policy, Pool }
 import random
+import ./days { Write, acme, outcome }
 import ./histories { History, Step }
 
 data Answer is Bytes { stars: Int, comment: Text }
@@ -96,6 +97,20 @@ test "a pool that was saved with a checksum, by this version or an earlier one, 
   batches = pool.release(at(8h), _ => 0)
   expect batches.size == 1 and batches[0].category == ["Acme"]
   expect batches[0].values.map(answer => answer.stars).sorted() == [2, 3, 5]
+}
+
+// Saved before there were terms, after the round of day 1. It holds only Ann's value, in Legal.
+const saved_before_terms = """
+  85911efd25bf340fa0c3f51c0060d71d141b3e79420683a54b59618ec51c0060d71d14021c002086593ca1074d19ab1c
+  447c949183a18ec5b1c91c0060d71d141c0060d71d140043616e6e43616e6e1c002086593c62454c6567616c4441636d
+  6500
+  """
+
+test "a pool that was saved before there were terms carries on" {
+  saved = try codec.from_hex(saved_before_terms.replace("\n", ""))
+  pool = try bytes.try_decode<Pool<Text>>(saved)
+  expect pool.policy == days.policy
+  expect outcome(pool, [Write { who: "bob", path: acme, on: 3 }]) == ["day 5, Acme: ann bob"]
 }
 
 test "the save with no checksum is refused, with a damaged name or without" {

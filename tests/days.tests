@@ -1,0 +1,58 @@
+// Plays a few people's writing through daily rounds, and says what happened on each day.
+
+import bytes
+import company { Period, Policy, Pool }
+
+pub const day = 24h
+pub const policy = Policy { min_contributors: 2, wait: 3 * day, interval: day }
+
+pub const acme: List<Text> = ["Acme"]
+pub const legal: List<Text> = ["Legal", "Acme"]
+
+// A submission at noon on a day. Its value is the writer's name, unless it says something else.
+pub data Write {
+  who: Text,
+  path: List<Text>,
+  on: Int = 0,
+  says: Text? = none,
+  wait: Period? = none,
+}
+
+pub fn submit(edit pool: Pool<Text>, write: Write) {
+  noon = Moment.epoch() + write.on * day + 12h
+  pool.submit(write.says else write.who, write.who, write.path, noon, write.wait)
+}
+
+// Gives each batch and discard, which have to be the same if the pool is saved and restored after
+// every call.
+pub fn outcome(pool: Pool<Text>, writes: [Write]) -> List<Text> {
+  events = play(pool, writes, restarts: false)
+  expect play(pool, writes, restarts: true) == events
+  events
+}
+
+fn play(take pool: Pool<Text>, writes: [Write], restarts: Bool) -> List<Text> {
+  var events = List<Text>()
+  for today in 1..=40 {
+    for write in writes.filter(write => write.on == today - 1) {
+      submit(edit pool, write)
+      if restarts { pool = restarted(pool) }
+    }
+
+    discarded_before = pool.discarded_count
+    for batch in pool.release(Moment.epoch() + today * day, _ => 0) {
+      events.push("day {today}, {batch.category.join("/")}: {batch.values.sorted().join(" ")}")
+    }
+
+    if restarts { pool = restarted(pool) }
+    discarded = pool.discarded_count - discarded_before
+    if discarded > 0 { events.push("day {today}, {discarded} discarded") }
+  }
+
+  expect pool.held_count() == 0
+  events
+}
+
+pub fn restarted(pool: Pool<Text>) -> Pool<Text> {
+  bytes.try_decode<Pool<Text>>(bytes.encode(pool)) else panic("a sound pool was refused")
+}
