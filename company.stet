@@ -5,15 +5,18 @@
 pub module
 
 import bytes { Bytes }
-import ./core/batch as batching { are_shuffled, is_batch_of, is_in_full_category, left_by }
+import ./core/batch as batching {
+  are_shuffled, is_batch_of, is_in_full_category, is_released, left_by,
+}
 import ./core/checksum
+import ./core/group { group_in }
 import ./core/report { Report, all_aged, contributor_count, repeats_count_once, waiting_in }
 import ./core/shuffle { drawn }
 
 // The values of one category, in a shuffled order, and the round that released them.
 pub type Batch<T: Owned + Copy> = batching.Batch<T>
 
-pub type Quorum = Int where it >= 1
+pub type Quorum = report.Quorum  // An Int that is at least 1.
 pub type Period = report.Period  // A Duration that is more than 0.
 
 pub data Policy {
@@ -71,6 +74,7 @@ pub fn Pool.new(policy: Policy) -> Pool<T> {
 
 // Holds a value, which takes part from the next round on. The path goes from the narrowest category
 // to the broadest, as in ["Search", "Engineering", "Acme"]. `wait` replaces the policy's.
+// `min_contributors` keeps this value out of any batch with fewer, counting its own contributor.
 //
 // Contributors are compared exactly, so give each person one id that they can't choose.
 pub fn Pool.submit(
@@ -80,6 +84,7 @@ pub fn Pool.submit(
   take path: List<Text>,
   now: Moment,
   wait: Period? = none,
+  min_contributors: Quorum? = none,
 ) fails EmptyPath {
   claim fails == path.is_empty()
   claim if fails { identical(self, old self) }
@@ -95,19 +100,21 @@ pub fn Pool.submit(
       and added.path == old path
       and added.level == 0
       and added.wait == (wait else @policy.wait)
+      and added.min_contributors == min_contributors
       and added.joined == @next_round(now)
       and added.since == added.joined
   }
 
   if path.is_empty() { fail EmptyPath {} }
-  arrival = Report.new(value, contributor, path, wait else @policy.wait, @next_round(now))
+  arrival =
+    Report.new(value, contributor, path, wait else @policy.wait, min_contributors, @next_round(now))
   @crc = @crc.map(earlier => checksum.add_report(earlier, arrival))
   @held.push(arrival)
 }
 
-// Runs the latest round that's due, unless it has been run, and returns a batch for each category
-// that's full, sorted by category. Of the values that are left, those whose wait has passed move up
-// or are discarded.
+// Runs the latest round that's due, unless it has been run, and returns its batches, sorted by
+// category. Each is the largest group of a category's values that has enough contributors for all
+// of them. Of the values that are left, those whose wait has passed move up or are discarded.
 //
 // `now` has to be the real time, since a later one ends waits early. A round that's more than
 // `max_gap` and more than two intervals after the last one is refused, and nothing changes. To go
@@ -136,7 +143,8 @@ pub fn Pool.release(
 
   claim if fails { identical(self, old self) and drawn().is_empty() }
 
-  // A batch has exactly the values of its category, from enough different contributors.
+  // A batch has exactly the values of its category's largest group, from enough different
+  // contributors.
   claim if succeeds {
     every batch in result { is_batch_of(batch, before, due, needed) }
   }
@@ -147,7 +155,7 @@ pub fn Pool.release(
   // Each of its values has waited in full for each narrower category on its path.
   claim if succeeds {
     every batch in result {
-      every report in waiting_in(before, batch.category, due) {
+      every report in group_in(before, batch.category, due) {
         batch.released_at.micros() - report.joined.micros()
           >= (report.path.size - batch.category.size) * report.wait.micros()
       }
@@ -199,21 +207,20 @@ pub fn Pool.release(
     }
   }
 
-  batches = batching.full_batches(@held, round, @policy.min_contributors, random_below)
-  released = Set.of(batches.map(batch => batch.category))
+  released = batching.full_batches(@held, round, @policy.min_contributors, random_below)
 
   proof filter_same(
     before,
-    report => not (report.takes_part(round) and released.has(report.category())),
-    report => not is_in_full_category(report, before, due, needed),
+    report => not released.includes(report, round),
+    report => not is_released(report, before, due, needed),
   )
-  @held.retain(report => not (report.takes_part(round) and released.has(report.category())))
+  @held.retain(report => not released.includes(report, round))
   unreleased_count = @held.size
   @held = @held.filter_map(report => report.aged(round))
   @discarded_count += unreleased_count - @held.size
   @last_round = round
   @crc = checksum_of(@policy, @last_round, @discarded_count, @held)
-  batches
+  released.batches
 }
 
 // The first round after `now` that hasn't been run. This passes over a round that's already due, so

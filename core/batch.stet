@@ -1,31 +1,47 @@
-// Turns the reports of each full category into a batch. This is the only way out for a value.
+// Turns the largest group of each full category into a batch. This is the only way out for a value.
+// A category is full if that group's headcount meets its minimum.
 
-import ./report { Category, Report, contributor_count, has_company, waiting_in }
+import ./group { content_with, find_headcount, group_in, headcount }
+import ./report { Category, Report, contributor_count, waiting_in }
 import ./shuffle { Draw, drawn, is_shuffle, shuffle }
 
 // The values of one category, released together. It has no place for a contributor or an arrival.
 pub data Batch<T: Owned + Copy> { category: Category, released_at: Moment, values: List<T> }
+
+// What a round releases, and the headcount of each category that has a batch.
+pub data Released<T: Owned + Copy> { batches: List<Batch<T>>, headcounts: Map<Category, Int> }
+
+pub fn Released.includes(self, report: Report<T>, round: Moment) -> Bool {
+  report.takes_part(round)
+    and @headcounts.get(report.category()) is some(count)
+    and report.accepts(count)
+}
 
 pub fn full_batches<T: Owned + Copy>(
   reports: [Report<T>],
   round: Moment,
   needed: Int,
   random_below: fn(Int) -> Int,
-) -> List<Batch<T>> {
-  claim every batch in result { is_batch_of(batch, reports, round, needed) }
-  claim are_shuffled(result, reports, round, drawn())
+) -> Released<T> {
+  claim every batch in result.batches { is_batch_of(batch, reports, round, needed) }
+  claim are_shuffled(result.batches, reports, round, drawn())
   claim every report in reports {
     if is_in_full_category(report, reports, round, needed) {
-      any batch in result { batch.category == report.path[report.level..] }
+      any batch in result.batches { batch.category == report.path[report.level..] }
     }
   }
 
-  claim every j in 0..result.size {
-    every i in 0..j { result[i].category < result[j].category }
+  claim every j in 0..result.batches.size {
+    every i in 0..j { result.batches[i].category < result.batches[j].category }
   }
 
-  groups = group_by_category(reports, round)
-  categories = full_categories(groups, needed)
+  claim every report in reports {
+    result.includes(report, round) == is_released(report, reports, round, needed)
+  }
+
+  waiting = group_by_category(reports, round)
+  headcounts = full_headcounts(waiting, needed)
+  categories = sorted_categories(headcounts)
   var batches = List<Batch<T>>()
   for at, category in categories {
     invariant batches.size == at and every i, batch in batches { batch.category == categories[i] }
@@ -33,20 +49,21 @@ pub fn full_batches<T: Owned + Copy>(
 
     spec earlier_batches = batches
     spec earlier_draws = drawn()
-    var values = groups[category].map(report => report.value)
+    count = headcounts[category]
+    var values = accepting_values(waiting[category], count)
     shuffle(edit values, random_below)
-    prove is_permutation(values, waiting_in(reports, category, round).map(report => report.value))
+    prove is_permutation(values, group_in(reports, category, round).map(report => report.value))
     batches.push(Batch { category, released_at: round, values })
     prove identical(batches[..at], earlier_batches)
     prove identical(drawn()[..earlier_draws.size], earlier_draws)
     prove is_shuffle(
       batches[at].values,
-      waiting_in(reports, category, round).map(report => report.value),
+      group_in(reports, category, round).map(report => report.value),
       drawn()[earlier_draws.size..],
     )
   }
 
-  batches
+  Released { batches, headcounts }
 }
 
 fn group_by_category<T: Owned + Copy>(
@@ -69,25 +86,37 @@ fn group_by_category<T: Owned + Copy>(
   groups
 }
 
-// They're sorted, since the groups are in order of their first arrivals, which mustn't show.
-fn full_categories<T: Owned + Copy>(
-  groups: Map<Category, List<Report<T>>>,
+fn full_headcounts<T: Owned + Copy>(
+  waiting: Map<Category, List<Report<T>>>,
   needed: Int,
-) -> List<Category> {
-  claim every category in result {
-    groups.has(category) and contributor_count(groups[category]) >= needed
+) -> Map<Category, Int> {
+  claim every category, count in result {
+    waiting.has(category) and count == headcount(waiting[category]) and count >= needed
   }
 
-  claim every category, group in groups {
-    if contributor_count(group) >= needed { result.has(category) }
+  claim every category, reports in waiting {
+    if headcount(reports) >= needed { result.has(category) }
   }
 
+  var headcounts = Map<Category, Int>()
+  for category, reports in waiting {
+    count = find_headcount(reports)
+    if count >= needed { headcounts[category] = count }
+  }
+
+  headcounts
+}
+
+// They're sorted, since the categories are in order of their first arrivals, which mustn't show.
+fn sorted_categories(headcounts: Map<Category, Int>) -> List<Category> {
+  claim every category in result { headcounts.has(category) }
+  claim every category, _ in headcounts { result.has(category) }
   claim every j in 0..result.size {
     every i in 0..j { result[i] < result[j] }
   }
 
-  full = groups.keys().filter(category => has_company(groups[category], needed))
-  prove groups.keys().all_distinct(category => category)
+  full = headcounts.keys()
+  prove full.all_distinct(category => category)
   prove full.sorted().all_distinct(category => category)
   prove every j in 0..full.size {
     every i in 0..j { not (full.sorted()[j] < full.sorted()[i]) }
@@ -96,16 +125,25 @@ fn full_categories<T: Owned + Copy>(
   full.sorted()
 }
 
-// The batch has exactly the values that were waiting in its category, which was full.
+// They stay in order of arrival, so a batch's order can't depend on what its writers asked for.
+fn accepting_values<T: Owned + Copy>(reports: [Report<T>], count: Int) -> List<T> {
+  claim identical(result, content_with(reports, count).map(report => report.value))
+
+  reports.filter_map(report => if report.accepts(count) { some(report.value) } else { none })
+}
+
+// The batch has exactly the values of its category's largest group, whose contributors are as many
+// as the category needs, and as each of its writers asked for.
 pub spec fn is_batch_of<T: Owned + Copy>(
   batch: Batch<T>,
   reports: [Report<T>],
   round: Moment,
   needed: Int,
 ) -> Bool {
-  sources = waiting_in(reports, batch.category, round)
+  sources = group_in(reports, batch.category, round)
   batch.released_at == round
     and contributor_count(sources) >= needed
+    and contributor_count(sources) == headcount(waiting_in(reports, batch.category, round))
     and is_permutation(batch.values, sources.map(report => report.value))
 }
 
@@ -117,7 +155,7 @@ pub spec fn are_shuffled<T: Owned + Copy>(
   draws: [Draw],
 ) -> Bool {
   last = batches.last() else return draws.is_empty()
-  arrivals = waiting_in(reports, last.category, round).map(report => report.value)
+  arrivals = group_in(reports, last.category, round).map(report => report.value)
   start = draws.size - max(arrivals.size - 1, 0)
   start >= 0
     and is_shuffle(last.values, arrivals, draws[start..])
@@ -131,7 +169,18 @@ pub spec fn is_in_full_category<T: Owned + Copy>(
   needed: Int,
 ) -> Bool {
   report.since <= round
-    and contributor_count(waiting_in(reports, report.path[report.level..], round)) >= needed
+    and headcount(waiting_in(reports, report.path[report.level..], round)) >= needed
+}
+
+pub spec fn is_released<T: Owned + Copy>(
+  report: Report<T>,
+  reports: [Report<T>],
+  round: Moment,
+  needed: Int,
+) -> Bool {
+  is_in_full_category(report, reports, round, needed)
+    and (report.min_contributors else 1)
+      <= headcount(waiting_in(reports, report.path[report.level..], round))
 }
 
 // The reports that a round doesn't release.
@@ -140,7 +189,7 @@ pub spec fn left_by<T: Owned + Copy>(
   round: Moment,
   needed: Int,
 ) -> [Report<T>] {
-  reports.filter(report => not is_in_full_category(report, reports, round, needed))
+  reports.filter(report => not is_released(report, reports, round, needed))
 }
 
 proof fn waiting_in_two_steps<T: Owned + Copy>(

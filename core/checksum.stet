@@ -2,7 +2,8 @@
 // was damaged. One changed letter in a name would otherwise make a lone writer count twice.
 //
 // It leaves out the values, whose type is the user's and may gain fields after a pool is saved.
-// Saved pools hold this checksum, so it mustn't change.
+// Saved pools hold this checksum, so it mustn't change, and a new field adds nothing unless it's
+// used.
 
 import crc { crc32c }
 import ./report { Report }
@@ -24,6 +25,9 @@ pub fn add_report<T: Owned + Copy>(earlier: u32, report: Report<T>) -> u32 {
   }
 
   for name in report.path { sum = add_text(sum, name) }
+
+  // It's negated so that it can't be taken for the size that the next report starts with.
+  if report.min_contributors is some(minimum) { sum = add_number(sum, -minimum) }
   sum
 }
 

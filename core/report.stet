@@ -1,4 +1,4 @@
-// One value while it's held, and the rule for when a group of them is large enough.
+// One value while it's held, and how it moves up its path.
 
 import bytes { Bytes }
 
@@ -7,12 +7,15 @@ import bytes { Bytes }
 pub type Category = List<Text>
 
 pub type Period = Duration where it > 0s
+pub type Quorum = Int where it >= 1
 
 pub type Report<T: Owned + Copy> {
   pub readonly value: T,
   pub readonly contributor: Text,
   pub readonly path: List<Text>,
   pub readonly wait: Period,
+  // The writer's own minimum, if they stated one.
+  pub readonly min_contributors: Quorum?,
   // The first round that it could take part in. The exact time of its arrival is never kept.
   pub readonly joined: Moment,
   // Where it is on its path, and the round in which its wait there began.
@@ -29,11 +32,12 @@ pub fn Report.new(
   take contributor: Text,
   take path: List<Text>,
   wait: Period,
+  min_contributors: Quorum?,
   joined: Moment,
 ) -> Report<T> {
   require not path.is_empty()
 
-  Report { value, contributor, path, wait, joined, level: 0, since: joined }
+  Report { value, contributor, path, wait, min_contributors, joined, level: 0, since: joined }
 }
 
 pub fn Report.category(self) -> Category {
@@ -44,6 +48,9 @@ pub fn Report.category(self) -> Category {
 
 pub fn Report.takes_part(self, round: Moment) -> Bool { @since <= round }
 
+// Whether its writer would have it released among this many different contributors.
+pub fn Report.accepts(self, headcount: Int) -> Bool { (@min_contributors else 1) <= headcount }
+
 // Moves a report that the round didn't release up by one category, if its wait has passed. Returns
 // none if its path has run out. The wait starts again, so a late round never skips a category.
 pub fn Report.aged(self, round: Moment) -> Report<T>? {
@@ -52,8 +59,8 @@ pub fn Report.aged(self, round: Moment) -> Report<T>? {
   claim (result is none) == (has_waited and @level == @path.size - 1)
   claim if result is some(next) {
     identical(
-      (next.value, next.contributor, next.path, next.wait, next.joined),
-      (@value, @contributor, @path, @wait, @joined),
+      (next.value, next.contributor, next.path, next.wait, next.min_contributors, next.joined),
+      (@value, @contributor, @path, @wait, @min_contributors, @joined),
     )
       and if has_waited {
         next.level == @level + 1 and next.since == round
@@ -65,23 +72,6 @@ pub fn Report.aged(self, round: Moment) -> Report<T>? {
   if round - @since < @wait { return self }
   if @level + 1 == @path.size { return none }
   Report { ..self, level: @level + 1, since: round }
-}
-
-// Whether the reports come from at least `needed` different contributors.
-pub fn has_company<T: Owned + Copy>(reports: [Report<T>], needed: Int) -> Bool {
-  claim result == (contributor_count(reports) >= needed)
-
-  var seen = Set<Text>()
-  for at, report in reports {
-    invariant seen.size == contributor_count(reports[..at])
-    invariant every name: Text {
-      seen.has(name) == any earlier in reports[..at] { earlier.contributor == name }
-    }
-
-    seen.add(report.contributor)
-  }
-
-  seen.size >= needed
 }
 
 // The claims are written in these terms, which share nothing with the code above.

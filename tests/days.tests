@@ -1,7 +1,7 @@
 // Plays a few people's writing through daily rounds, and says what happened on each day.
 
 import bytes
-import company { Period, Policy, Pool }
+import company { Period, Policy, Pool, Quorum }
 
 pub const day = 24h
 pub const policy = Policy { min_contributors: 2, wait: 3 * day, interval: day }
@@ -16,11 +16,12 @@ pub data Write {
   on: Int = 0,
   says: Text? = none,
   wait: Period? = none,
+  minimum: Quorum? = none,
 }
 
 pub fn submit(edit pool: Pool<Text>, write: Write) {
   noon = Moment.epoch() + write.on * day + 12h
-  pool.submit(write.says else write.who, write.who, write.path, noon, write.wait)
+  pool.submit(write.says else write.who, write.who, write.path, noon, write.wait, write.minimum)
 }
 
 // Gives each batch and discard, which have to be the same if the pool is saved and restored after

@@ -1,0 +1,60 @@
+// A writer's own minimum, in pools with no terms.
+
+import company { Pool }
+import random
+import ./days { Write, acme, day, legal, outcome, policy, submit }
+
+test "a value that's left out of a batch carries on, and takes its minimum up its path" {
+  writes = [
+    Write { who: "ann", path: legal, minimum: 4 },
+    Write { who: "bob", path: legal, on: 3 },
+    Write { who: "cat", path: legal, on: 3 },
+    Write { who: "dan", path: acme, on: 4 },
+    Write { who: "eve", path: acme, on: 4 },
+    Write { who: "fay", path: acme, on: 4 },
+  ]
+  expect outcome(Pool<Text>.new(policy), writes)
+    == ["day 4, Legal/Acme: bob cat", "day 5, Acme: ann dan eve fay"]
+  expect outcome(Pool<Text>.new(policy), writes[..5])
+    == ["day 4, Legal/Acme: bob cat", "day 5, Acme: dan eve", "day 7, 1 discarded"]
+}
+
+test "a value that's left out is nobody's company, and one more writer can complete them all" {
+  expect outcome(Pool<Text>.new(policy), [
+    Write { who: "ann", path: acme },
+    Write { who: "bob", path: acme, minimum: 3 },
+    Write { who: "cat", path: acme, minimum: 4 },
+    Write { who: "dan", path: acme, minimum: 5 },
+    Write { who: "eve", path: acme, on: 1, minimum: 5 },
+  ]) == ["day 2, Acme: ann bob cat dan eve"]
+}
+
+test "a minimum holds back one value, and not its writer's others" {
+  expect outcome(Pool<Text>.new(policy), [
+    Write { who: "ann", path: acme, says: "a1" },
+    Write { who: "ann", path: acme, says: "a2" },
+    Write { who: "ann", path: acme, says: "a3", minimum: each(3, Int.max_value()) },
+    Write { who: "bob", path: acme, says: "b" },
+  ]) == ["day 1, Acme: a1 a2 b", "day 4, 1 discarded"]
+}
+
+test "a minimum can come with a wait, and doesn't lower the policy's" {
+  alone = Write { who: "ann", path: legal, wait: day, minimum: 1 }
+  expect outcome(Pool<Text>.new(policy), [alone]) == ["day 3, 1 discarded"]
+}
+
+test "a batch is the same whoever asked for more, and whoever was left out" (seed: Int) {
+  var plain = Pool<Text>.new(policy), asking = Pool<Text>.new(policy), rng = random.new(seed)
+  for who in ["ann", "bob", "cat", "dan", "eve"] {
+    submit(edit plain, Write { who, path: acme })
+    submit(edit asking, Write { who, path: acme, minimum: rng.between(1, 5) })
+    if rng.chance(0.5) {
+      submit(edit asking, Write { who: "fay", path: acme, minimum: 7 })
+    }
+  }
+
+  var same_rng = copy rng
+  batches = plain.release(Moment.epoch() + day, n => rng.below(n))
+  expect batches.size == 1
+  expect asking.release(Moment.epoch() + day, n => same_rng.below(n)) == batches
+}
