@@ -2,7 +2,7 @@
 // and each value is the position of its submission, so that a test can trace it.
 
 import bytes
-import company { Batch, GapTooLong, Policy, Pool }
+import company { Batch, GapTooLong, Policy, Pool, Quorum }
 import random
 
 const paths: List<List<Text>> = [
@@ -14,7 +14,13 @@ const paths: List<List<Text>> = [
   ["Acme", "Acme"],
 ]
 
-pub data Submission { contributor: Text, path: List<Text>, arrived: Int, own_wait: Int? }
+pub data Submission {
+  contributor: Text,
+  path: List<Text>,
+  arrived: Int,
+  own_wait: Int?,
+  own_minimum: Quorum?,
+}
 
 // A position in `submissions`, a time to release and any limit, or saving and restoring the pool.
 pub type Step = submit(Int) | release(Int, Int?) | restart
@@ -51,6 +57,7 @@ pub fn at(minutes: Int) -> Moment { Moment.epoch() + minutes * 1m }
 pub fn History.new(seed: Int) -> History {
   var rng = random.new(seed)
   (needed, interval, wait) = (rng.between(1, 4), rng.between(1, 6), rng.between(1, 12))
+  asking = [0.0, 0.2, 0.8][rng.below(3)]
   var submissions = List<Submission>(), steps = List<Step>(), time = -40
   for _ in 0..80 {
     time += if rng.chance(0.1) { rng.between(-15, 40) } else { rng.below(3) }
@@ -58,8 +65,9 @@ pub fn History.new(seed: Int) -> History {
     if rng.chance(0.5) {
       (contributor, path) = ("{rng.below(5)}", paths[rng.below(paths.size)])
       own_wait = if rng.chance(0.3) { some(rng.between(1, 25)) } else { none }
+      own_minimum: Quorum? = if rng.chance(asking) { some(rng.between(1, 6)) } else { none }
       steps.push(:submit(submissions.size))
-      submissions.push(Submission { contributor, path, arrived: time, own_wait })
+      submissions.push(Submission { contributor, path, arrived: time, own_wait, own_minimum })
     } else if rng.chance(0.03) {
       steps.push(:release(time + 20_000 * day, none))
     } else {
@@ -80,8 +88,15 @@ pub fn History.play(self) -> List<Call> {
   for step in @steps {
     match step {
       :submit(id) => {
-        Submission { contributor, path, arrived, own_wait } = @submissions[id]
-        pool.submit(id, contributor, path, at(arrived), own_wait.map(minutes => minutes * 1m))
+        Submission { contributor, path, arrived, own_wait, own_minimum } = @submissions[id]
+        pool.submit(
+          id,
+          contributor,
+          path,
+          at(arrived),
+          own_wait.map(minutes => minutes * 1m),
+          own_minimum,
+        )
         submitted_count += 1
       }
       :release(time, max_gap) => {

@@ -1,6 +1,6 @@
 // A writer's own minimum, in pools with no terms.
 
-import company { Pool }
+import company { Pool, Quorum }
 import random
 import ./days { Write, acme, day, legal, outcome, policy, submit }
 
@@ -57,4 +57,30 @@ test "a batch is the same whoever asked for more, and whoever was left out" (see
   batches = plain.release(Moment.epoch() + day, n => rng.below(n))
   expect batches.size == 1
   expect asking.release(Moment.epoch() + day, n => same_rng.below(n)) == batches
+}
+
+fn is_enough(group: [Write]) -> Bool {
+  people = Set.of(group.map(write => write.who)).size
+  group.all(write => people >= max(write.minimum else 0, policy.min_contributors))
+}
+
+test "a batch is enough for its values, and has every group that would be" (seed: Int) {
+  var pool = Pool<Text>.new(policy), rng = random.new(seed)
+  writes = List.filled_by(rng.between(0, 8), id => Write {
+    who: "{rng.below(6)}",
+    path: acme,
+    says: "{id}",
+    minimum: Quorum.of(rng.below(7)),
+  })
+
+  for write in writes { submit(edit pool, write) }
+  values = pool.release(Moment.epoch() + day, _ => 0).flat_map(batch => batch.values)
+  released = writes.filter(write => values.any(value => write.says == value))
+  expect is_enough(released) and released.size == values.size
+
+  var groups: List<List<Write>> = [[]]
+  for write in writes { groups.append(groups.map(group => group + [write])) }
+  for group in groups {
+    if is_enough(group) { expect group.all(write => released.has(write)) }
+  }
 }

@@ -10,7 +10,9 @@ test "no history exposes anyone" (seed: Int) {
   for call in history.play() {
     for batch in call.batches {
       sources = batch.values.map(id => history.submissions[id])
-      expect Set.of(sources.map(source => source.contributor)).size >= history.needed
+      people = Set.of(sources.map(source => source.contributor)).size
+      expect people >= history.needed
+      expect sources.all(source => people >= (source.own_minimum else 0))
       expect batch.released_at.micros() % (history.interval * 60_000_000) == 0
       expect batch.released_at <= at(call.time)
       for id in batch.values {
@@ -65,12 +67,10 @@ test "the pool agrees with a plain model" (seed: Int) {
 
 fn model_round(edit waiters: List<Waiter>, history: History, round: Int) -> List<Batch<Int>> {
   var batches = List<Batch<Int>>()
-  for category in waiters.map(waiter => waiter.path).sorted() {
+  for category in Set.of(waiters.map(waiter => waiter.path)).keys().sorted() {
     present = waiters.filter(waiter => waiter.path == category and waiter.from <= round)
-    var people = List<Text>()
-    for waiter in present { people.push_unique(waiter.contributor) }
-    if people.size < history.needed { continue }
-    values = present.map(waiter => waiter.id)
+    values = model_group(present, history).map(waiter => waiter.id)
+    if values.is_empty() { continue }
     waiters.retain(waiter => not values.has(waiter.id))
     batches.push(Batch<Int> { category, released_at: at(round), values })
   }
@@ -83,6 +83,20 @@ fn model_round(edit waiters: List<Waiter>, history: History, round: Int) -> List
 
   waiters.retain(waiter => not waiter.path.is_empty())
   batches
+}
+
+// Drops whatever needs more people than are left, until there's nothing to drop.
+fn model_group(take group: List<Waiter>, history: History) -> List<Waiter> {
+  loop {
+    var people = List<Text>()
+    for waiter in group { people.push_unique(waiter.contributor) }
+    unmet = group.find_where(waiter => need(waiter, history) > people.size) else return group
+    group.remove(unmet)
+  }
+}
+
+fn need(waiter: Waiter, history: History) -> Int {
+  max(history.submissions[waiter.id].own_minimum else 0, history.needed)
 }
 
 // Deals from the back of the batch. Each draw takes a value, and the last one fills the gap.
