@@ -12,12 +12,13 @@ import ./core/checksum
 import ./core/group { group_in }
 import ./core/report { Report, all_aged, contributor_count, repeats_count_once, waiting_in }
 import ./core/shuffle { drawn }
+import ./core/terms as category_terms { are_sound }
 
 // The values of one category, in a shuffled order, and the round that released them.
 pub type Batch<T: Owned + Copy> = batching.Batch<T>
 
-pub type Quorum = report.Quorum  // An Int that is at least 1.
-pub type Period = report.Period  // A Duration that is more than 0.
+pub type Quorum = category_terms.Quorum  // An Int that is at least 1.
+pub type Period = category_terms.Period  // A Duration that is more than 0.
 
 pub data Policy {
   // How many different contributors a category needs before it's released.
@@ -27,6 +28,15 @@ pub data Policy {
   // Rounds fall on the multiples of this, counted from the start of 1970 in UTC.
   interval: Period,
 }
+
+// Terms { category, wait, min_contributors } give one category a wait, a minimum or both, in place
+// of the policy's. They name it as a batch does, and don't apply to those inside it or above it.
+pub type Terms = category_terms.Terms
+
+// BadTerms { category, reason } gives the first entry of a pool's terms that was refused. Its
+// reason is :empty_category, :named_twice or :minimum_below_policy, whichever applies first.
+pub type BadTerms = category_terms.BadTerms
+pub type TermsFault = category_terms.TermsFault
 
 // A submission named no category, so its value could never be released.
 pub data EmptyPath {}
@@ -48,6 +58,8 @@ GapTooLong is Shown {
 // The values that are waiting for company.
 pub type Pool<T: Owned + Copy> {
   pub readonly policy: Policy,
+  // Sorted by category. A pool that was saved before there were terms has none.
+  pub readonly terms: List<Terms> = [],
   held: List<Report<T>>,
   last_round: Moment?,
   // How many values never found company. Like `held_count`, this is for the operator alone.
@@ -57,19 +69,35 @@ pub type Pool<T: Owned + Copy> {
   crc: u32?,
 }
   // Restoring a pool tests this, and so refuses one that's damaged or has no checksum.
-  claim @crc == checksum_of(@policy, @last_round, @discarded_count, @held)
-  claim every method { @policy == old @policy }
+  claim @crc == checksum_of(@policy, @terms, @last_round, @discarded_count, @held)
+  claim are_sound(@terms, @policy.min_contributors)
+  claim every method { @policy == old @policy and @terms == old @terms }
 
 // A wait can outlast a process, so a pool can be saved. Its bytes say who wrote each value.
 // `is_saved` records the versions of the user's records, so that their upgrades are run.
 pub Pool<T: Owned + Copy + Bytes<For>> is Bytes { is_saved = true }
 
 pub fn Pool.new(policy: Policy) -> Pool<T> {
-  claim result.policy == policy and result.held.is_empty()
+  claim result.policy == policy and result.terms.is_empty() and result.held.is_empty()
   claim result.last_round is none and result.discarded_count == 0
 
-  crc = checksum_of<T>(policy, none, 0, [])
+  crc = checksum_of<T>(policy, [], none, 0, [])
   Pool { policy, held: [], last_round: none, discarded_count: 0, crc }
+}
+
+// Makes a pool in which some categories have their own wait or minimum, for the whole of its life.
+pub fn Pool.with_terms(policy: Policy, terms: [Terms]) -> Pool<T> fails BadTerms {
+  claim if succeeds {
+    result.policy == policy
+      and is_permutation(result.terms, terms)
+      and result.held.is_empty()
+      and result.last_round is none
+      and result.discarded_count == 0
+  }
+
+  sorted = category_terms.checked(terms, policy.min_contributors)
+  crc = checksum_of<T>(policy, sorted, none, 0, [])
+  Pool { policy, terms: sorted, held: [], last_round: none, discarded_count: 0, crc }
 }
 
 // Holds a value, which takes part from the next round on. The path goes from the narrowest category
@@ -219,7 +247,7 @@ pub fn Pool.release(
   @held = @held.filter_map(report => report.aged(round))
   @discarded_count += unreleased_count - @held.size
   @last_round = round
-  @crc = checksum_of(@policy, @last_round, @discarded_count, @held)
+  @crc = checksum_of(@policy, @terms, @last_round, @discarded_count, @held)
   released.batches
 }
 
@@ -246,6 +274,7 @@ pub fn Pool.held_count(self) -> Size {
 
 fn checksum_of<T: Owned + Copy>(
   policy: Policy,
+  terms: [Terms],
   last_round: Moment?,
   discarded_count: Size,
   held: [Report<T>],
@@ -260,6 +289,7 @@ fn checksum_of<T: Owned + Copy>(
     sum = checksum.add_number(sum, number)
   }
 
+  sum = checksum.add_terms(sum, terms)
   if last_round is some(round) { sum = checksum.add_number(sum, round.micros()) }
   checksum.add_reports(sum, held)
 }
@@ -271,7 +301,7 @@ internal spec fn Pool.reports(self) -> [Report<T>] { @held }
 internal spec fn Pool.latest_round(self) -> Moment? { @last_round }
 
 internal spec fn Pool.passes_checksum(self) -> Bool {
-  @crc == checksum_of(@policy, @last_round, @discarded_count, @held)
+  @crc == checksum_of(@policy, @terms, @last_round, @discarded_count, @held)
 }
 
 internal spec fn Pool.is_all_from(self, author: Text) -> Bool {

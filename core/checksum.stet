@@ -7,10 +7,29 @@
 
 import crc { crc32c }
 import ./report { Report }
+import ./terms { Terms }
 
 pub fn add_number(earlier: u32, number: Int) -> u32 { crc32c(earlier, u64.wrap(number).le_bytes()) }
 
 fn add_text(earlier: u32, text: Str) -> u32 { crc32c(add_number(earlier, text.size), text) }
+
+// What isn't stated counts as 0, which no wait or minimum can be.
+pub fn add_terms(earlier: u32, entries: [Terms]) -> u32 {
+  var sum = earlier
+  for entry in entries {
+    for number in [
+      entry.wait?.micros() else 0,
+      entry.min_contributors else 0,
+      entry.category.size,
+    ] {
+      sum = add_number(sum, number)
+    }
+
+    for name in entry.category { sum = add_text(sum, name) }
+  }
+
+  sum
+}
 
 pub fn add_report<T: Owned + Copy>(earlier: u32, report: Report<T>) -> u32 {
   var sum = add_text(earlier, report.contributor)

@@ -109,7 +109,7 @@ const saved_before_terms = """
 test "a pool that was saved before there were terms carries on" {
   saved = try codec.from_hex(saved_before_terms.replace("\n", ""))
   pool = try bytes.try_decode<Pool<Text>>(saved)
-  expect pool.policy == days.policy
+  expect pool.policy == days.policy and pool.terms == []
   expect outcome(pool, [Write { who: "bob", path: acme, on: 3 }]) == ["day 5, Acme: ann bob"]
 }
 
