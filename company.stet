@@ -11,6 +11,7 @@ import ./core/batch as batching {
 import ./core/checksum
 import ./core/group { group_in }
 import ./core/report { Report, all_aged, contributor_count, repeats_count_once, waiting_in }
+import ./core/rules { Rules }
 import ./core/shuffle { drawn }
 import ./core/terms as category_terms { are_sound }
 
@@ -21,9 +22,10 @@ pub type Quorum = category_terms.Quorum  // An Int that is at least 1.
 pub type Period = category_terms.Period  // A Duration that is more than 0.
 
 pub data Policy {
-  // How many different contributors a category needs before it's released.
+  // How many different contributors every batch needs. Terms and writers can only ask for more.
   min_contributors: Quorum,
   // How long a value waits in each category before it moves up, or after the last is discarded.
+  // A submission's own wait replaces this, or else a category's does.
   wait: Period,
   // Rounds fall on the multiples of this, counted from the start of 1970 in UTC.
   interval: Period,
@@ -71,6 +73,7 @@ pub type Pool<T: Owned + Copy> {
   // Restoring a pool tests this, and so refuses one that's damaged or has no checksum.
   claim @crc == checksum_of(@policy, @terms, @last_round, @discarded_count, @held)
   claim are_sound(@terms, @policy.min_contributors)
+  claim every report in @held { report.has_waited_in_full(rules_of(@policy, @terms)) }
   claim every method { @policy == old @policy and @terms == old @terms }
 
 // A wait can outlast a process, so a pool can be saved. Its bytes say who wrote each value.
@@ -101,8 +104,8 @@ pub fn Pool.with_terms(policy: Policy, terms: [Terms]) -> Pool<T> fails BadTerms
 }
 
 // Holds a value, which takes part from the next round on. The path goes from the narrowest category
-// to the broadest, as in ["Search", "Engineering", "Acme"]. `wait` replaces the policy's.
-// `min_contributors` keeps this value out of any batch with fewer, counting its own contributor.
+// to the broadest, as in ["Search", "Engineering", "Acme"]. `wait` replaces the policy's and the
+// categories'. `min_contributors` keeps this value out of any batch with fewer, counting its own.
 //
 // Contributors are compared exactly, so give each person one id that they can't choose.
 pub fn Pool.submit(
@@ -127,15 +130,14 @@ pub fn Pool.submit(
       and added.contributor == old contributor
       and added.path == old path
       and added.level == 0
-      and added.wait == (wait else @policy.wait)
+      and added.wait == wait
       and added.min_contributors == min_contributors
       and added.joined == @next_round(now)
       and added.since == added.joined
   }
 
   if path.is_empty() { fail EmptyPath {} }
-  arrival =
-    Report.new(value, contributor, path, wait else @policy.wait, min_contributors, @next_round(now))
+  arrival = Report.new(value, contributor, path, wait, min_contributors, @next_round(now))
   @crc = @crc.map(earlier => checksum.add_report(earlier, arrival))
   @held.push(arrival)
 }
@@ -157,9 +159,9 @@ pub fn Pool.release(
 ) -> List<Batch<T>> fails GapTooLong {
   spec before = old @held
   spec due = now.round_down((old @policy).interval)
-  spec needed = (old @policy).min_contributors
+  spec in_force = rules_of(old @policy, old @terms)
   spec has_run = old @last_round is some(previous) and due <= previous
-  spec unreleased = left_by(before, due, needed)
+  spec unreleased = left_by(before, due, in_force)
 
   // It's refused just when the gap is over the limit, and then it changes and draws nothing.
   claim fails
@@ -174,7 +176,7 @@ pub fn Pool.release(
   // A batch has exactly the values of its category's largest group, from enough different
   // contributors.
   claim if succeeds {
-    every batch in result { is_batch_of(batch, before, due, needed) }
+    every batch in result { is_batch_of(batch, before, due, in_force) }
   }
 
   // Its order is the one that the supplied numbers choose, whatever its size.
@@ -185,7 +187,7 @@ pub fn Pool.release(
     every batch in result {
       every report in group_in(before, batch.category, due) {
         batch.released_at.micros() - report.joined.micros()
-          >= (report.path.size - batch.category.size) * report.wait.micros()
+          >= in_force.waits_along(report.path, report.path.size - batch.category.size, report.wait)
       }
     }
   }
@@ -211,13 +213,13 @@ pub fn Pool.release(
 
   // It releases every category that's full.
   claim has_run or fails or every report in before {
-    if is_in_full_category(report, before, due, needed) {
+    if is_in_full_category(report, before, due, in_force) {
       any batch in result { batch.category == report.path[report.level..] }
     }
   }
 
   // What it released is gone, the rest has only aged, and each discard is counted.
-  claim has_run or fails or identical(@held, all_aged(unreleased, due))
+  claim has_run or fails or identical(@held, all_aged(unreleased, due, in_force))
   claim has_run or fails or @held.size + @discarded_count == unreleased.size + old @discarded_count
   claim identical(self, Pool {
     ..old self,
@@ -235,16 +237,17 @@ pub fn Pool.release(
     }
   }
 
-  released = batching.full_batches(@held, round, @policy.min_contributors, random_below)
+  rules = rules_of(@policy, @terms)
+  released = batching.full_batches(@held, round, rules, random_below)
 
   proof filter_same(
     before,
     report => not released.includes(report, round),
-    report => not is_released(report, before, due, needed),
+    report => not is_released(report, before, due, in_force),
   )
   @held.retain(report => not released.includes(report, round))
   unreleased_count = @held.size
-  @held = @held.filter_map(report => report.aged(round))
+  @held = @held.filter_map(report => report.aged(round, rules))
   @discarded_count += unreleased_count - @held.size
   @last_round = round
   @crc = checksum_of(@policy, @terms, @last_round, @discarded_count, @held)
@@ -272,6 +275,12 @@ pub fn Pool.held_count(self) -> Size {
   @held.size
 }
 
+fn rules_of(policy: Policy, terms: [Terms]) -> Rules {
+  proved require are_sound(terms, policy.min_contributors)
+
+  Rules(policy.min_contributors, policy.wait, terms)
+}
+
 fn checksum_of<T: Owned + Copy>(
   policy: Policy,
   terms: [Terms],
@@ -297,6 +306,8 @@ fn checksum_of<T: Owned + Copy>(
 // These are for proved.stet, which can't see the pool's fields.
 
 internal spec fn Pool.reports(self) -> [Report<T>] { @held }
+
+internal spec fn Pool.rules(self) -> Rules { rules_of(@policy, @terms) }
 
 internal spec fn Pool.latest_round(self) -> Moment? { @last_round }
 

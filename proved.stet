@@ -154,7 +154,7 @@ fn release_both<T: Owned + Copy>(
   spec in_a = a.reports()
   spec in_b = b.reports()
   spec round = now.round_down(a.policy.interval)
-  spec needed = a.policy.min_contributors
+  spec rules = a.rules()
   spec is_skipped = a.latest_round() is some(previous)
     and (round <= previous or round - previous > max(max_gap, 2 * a.policy.interval))
 
@@ -164,18 +164,19 @@ fn release_both<T: Owned + Copy>(
   spec draws_b = drawn()[draws_a.size..]
 
   proof if not is_skipped {
-    likeness.the_same_are_left(in_a, in_b, aliases, round, needed)
+    likeness.the_same_are_left(in_a, in_b, aliases, round, rules)
     likeness.they_age_alike(
-      left_by(in_a, round, needed),
-      left_by(in_b, round, needed),
+      left_by(in_a, round, rules),
+      left_by(in_b, round, rules),
       aliases,
       round,
+      rules,
     )
   }
 
   // The claim about the pools isn't proved if its steps share a block with these, about draws.
   proof if not is_skipped {
-    likeness.categories_agree(in_a, in_b, aliases, round, needed, from_a, from_b)
+    likeness.categories_agree(in_a, in_b, aliases, round, rules, from_a, from_b)
     likeness.orders_agree(in_a, in_b, aliases, round, from_a, from_b, draws_a, draws_b)
   }
 

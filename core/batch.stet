@@ -3,6 +3,7 @@
 
 import ./group { content_with, find_headcount, group_in, headcount }
 import ./report { Report, contributor_count, waiting_in }
+import ./rules { Rules }
 import ./shuffle { Draw, drawn, is_shuffle, shuffle }
 import ./terms { Category }
 
@@ -21,13 +22,13 @@ pub fn Released.includes(self, report: Report<T>, round: Moment) -> Bool {
 pub fn full_batches<T: Owned + Copy>(
   reports: [Report<T>],
   round: Moment,
-  needed: Int,
+  rules: Rules,
   random_below: fn(Int) -> Int,
 ) -> Released<T> {
-  claim every batch in result.batches { is_batch_of(batch, reports, round, needed) }
+  claim every batch in result.batches { is_batch_of(batch, reports, round, rules) }
   claim are_shuffled(result.batches, reports, round, drawn())
   claim every report in reports {
-    if is_in_full_category(report, reports, round, needed) {
+    if is_in_full_category(report, reports, round, rules) {
       any batch in result.batches { batch.category == report.path[report.level..] }
     }
   }
@@ -37,11 +38,11 @@ pub fn full_batches<T: Owned + Copy>(
   }
 
   claim every report in reports {
-    result.includes(report, round) == is_released(report, reports, round, needed)
+    result.includes(report, round) == is_released(report, reports, round, rules)
   }
 
   waiting = group_by_category(reports, round)
-  headcounts = full_headcounts(waiting, needed)
+  headcounts = full_headcounts(waiting, rules)
   categories = sorted_categories(headcounts)
   var batches = List<Batch<T>>()
   for at, category in categories {
@@ -89,20 +90,22 @@ fn group_by_category<T: Owned + Copy>(
 
 fn full_headcounts<T: Owned + Copy>(
   waiting: Map<Category, List<Report<T>>>,
-  needed: Int,
+  rules: Rules,
 ) -> Map<Category, Int> {
   claim every category, count in result {
-    waiting.has(category) and count == headcount(waiting[category]) and count >= needed
+    waiting.has(category)
+      and count == headcount(waiting[category])
+      and count >= rules.minimum_in(category)
   }
 
   claim every category, reports in waiting {
-    if headcount(reports) >= needed { result.has(category) }
+    if headcount(reports) >= rules.minimum_in(category) { result.has(category) }
   }
 
   var headcounts = Map<Category, Int>()
   for category, reports in waiting {
     count = find_headcount(reports)
-    if count >= needed { headcounts[category] = count }
+    if count >= rules.find_minimum(category) { headcounts[category] = count }
   }
 
   headcounts
@@ -139,11 +142,11 @@ pub spec fn is_batch_of<T: Owned + Copy>(
   batch: Batch<T>,
   reports: [Report<T>],
   round: Moment,
-  needed: Int,
+  rules: Rules,
 ) -> Bool {
   sources = group_in(reports, batch.category, round)
   batch.released_at == round
-    and contributor_count(sources) >= needed
+    and contributor_count(sources) >= rules.minimum_in(batch.category)
     and contributor_count(sources) == headcount(waiting_in(reports, batch.category, round))
     and is_permutation(batch.values, sources.map(report => report.value))
 }
@@ -167,19 +170,20 @@ pub spec fn is_in_full_category<T: Owned + Copy>(
   report: Report<T>,
   reports: [Report<T>],
   round: Moment,
-  needed: Int,
+  rules: Rules,
 ) -> Bool {
+  category = report.path[report.level..]
   report.since <= round
-    and headcount(waiting_in(reports, report.path[report.level..], round)) >= needed
+    and headcount(waiting_in(reports, category, round)) >= rules.minimum_in(category)
 }
 
 pub spec fn is_released<T: Owned + Copy>(
   report: Report<T>,
   reports: [Report<T>],
   round: Moment,
-  needed: Int,
+  rules: Rules,
 ) -> Bool {
-  is_in_full_category(report, reports, round, needed)
+  is_in_full_category(report, reports, round, rules)
     and (report.min_contributors else 1)
       <= headcount(waiting_in(reports, report.path[report.level..], round))
 }
@@ -188,9 +192,9 @@ pub spec fn is_released<T: Owned + Copy>(
 pub spec fn left_by<T: Owned + Copy>(
   reports: [Report<T>],
   round: Moment,
-  needed: Int,
+  rules: Rules,
 ) -> [Report<T>] {
-  reports.filter(report => not is_released(report, reports, round, needed))
+  reports.filter(report => not is_released(report, reports, round, rules))
 }
 
 proof fn waiting_in_two_steps<T: Owned + Copy>(

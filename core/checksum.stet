@@ -34,7 +34,7 @@ pub fn add_terms(earlier: u32, entries: [Terms]) -> u32 {
 pub fn add_report<T: Owned + Copy>(earlier: u32, report: Report<T>) -> u32 {
   var sum = add_text(earlier, report.contributor)
   for number in [
-    report.wait.micros(),
+    report.wait?.micros() else 0,
     report.joined.micros(),
     report.since.micros(),
     report.level,

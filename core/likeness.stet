@@ -3,6 +3,7 @@
 
 import ./batch { Batch, are_shuffled, is_batch_of, is_in_full_category, left_by }
 import ./report { Report, all_aged, contributor_count, waiting_in }
+import ./rules { Rules }
 import ./shuffle { Draw }
 
 // Gives each contributor another name, and no two of them the same one.
@@ -40,14 +41,14 @@ pub proof fn the_same_are_left<T: Owned + Copy>(
   b: [Report<T>],
   aliases: Map<Text, Text>,
   round: Moment,
-  needed: Int,
+  rules: Rules,
 ) {
   require is_renaming(aliases), are_alike(a, b, aliases)
 
-  claim are_alike(left_by(a, round, needed), left_by(b, round, needed), aliases)
+  claim are_alike(left_by(a, round, rules), left_by(b, round, rules), aliases)
 
   prove every i in 0..a.size {
-    is_in_full_category(a[i], a, round, needed) == is_in_full_category(b[i], b, round, needed)
+    is_in_full_category(a[i], a, round, rules) == is_in_full_category(b[i], b, round, rules)
   } by {
     the_same_are_waiting(a, b, aliases, a[i].path[a[i].level..], round)
   }
@@ -56,8 +57,8 @@ pub proof fn the_same_are_left<T: Owned + Copy>(
     a,
     b,
     aliases,
-    report => not is_in_full_category(report, a, round, needed),
-    report => not is_in_full_category(report, b, round, needed),
+    report => not is_in_full_category(report, a, round, rules),
+    report => not is_in_full_category(report, b, round, rules),
   )
 }
 
@@ -66,13 +67,14 @@ pub proof fn they_age_alike<T: Owned + Copy>(
   b: [Report<T>],
   aliases: Map<Text, Text>,
   round: Moment,
+  rules: Rules,
 ) {
   require are_alike(a, b, aliases)
 
-  claim are_alike(all_aged(a, round), all_aged(b, round), aliases)
+  claim are_alike(all_aged(a, round, rules), all_aged(b, round, rules), aliases)
 
   if not a.is_empty() {
-    they_age_alike(a[..a.size - 1], b[..b.size - 1], aliases, round)
+    they_age_alike(a[..a.size - 1], b[..b.size - 1], aliases, round, rules)
   }
 }
 
@@ -136,11 +138,11 @@ pub spec fn is_output<T: Owned + Copy>(
   batches: [Batch<T>],
   reports: [Report<T>],
   round: Moment,
-  needed: Int,
+  rules: Rules,
 ) -> Bool {
-  (every batch in batches { is_batch_of(batch, reports, round, needed) })
+  (every batch in batches { is_batch_of(batch, reports, round, rules) })
     and (every report in reports {
-      if is_in_full_category(report, reports, round, needed) {
+      if is_in_full_category(report, reports, round, rules) {
         any batch in batches { batch.category == report.path[report.level..] }
       }
     })
@@ -154,12 +156,12 @@ pub proof fn categories_agree<T: Owned + Copy>(
   b: [Report<T>],
   aliases: Map<Text, Text>,
   round: Moment,
-  needed: Int,
+  rules: Rules,
   from_a: [Batch<T>],
   from_b: [Batch<T>],
 ) {
-  require is_renaming(aliases), are_alike(a, b, aliases), needed >= 1
-  require is_output(from_a, a, round, needed), is_output(from_b, b, round, needed)
+  require is_renaming(aliases), are_alike(a, b, aliases)
+  require is_output(from_a, a, round, rules), is_output(from_b, b, round, rules)
 
   spec in_a = from_a.map(batch => batch.category)
   spec in_b = from_b.map(batch => batch.category)
@@ -168,12 +170,12 @@ pub proof fn categories_agree<T: Owned + Copy>(
 
   prove every category in in_a { in_b.has(category) } by {
     the_same_are_waiting(a, b, aliases, category, round)
-    released_if_full(from_b, b, round, needed, category)
+    released_if_full(from_b, b, round, rules, category)
   }
 
   prove every category in in_b { in_a.has(category) } by {
     the_same_are_waiting(a, b, aliases, category, round)
-    released_if_full(from_a, a, round, needed, category)
+    released_if_full(from_a, a, round, rules, category)
   }
 
   same_members_sorted(in_a, in_b, (x, y) => x < y)
@@ -183,11 +185,11 @@ proof fn released_if_full<T: Owned + Copy>(
   batches: [Batch<T>],
   reports: [Report<T>],
   round: Moment,
-  needed: Int,
+  rules: Rules,
   category: [Text],
 ) {
-  require is_output(batches, reports, round, needed)
-  require contributor_count(waiting_in(reports, category, round)) >= needed >= 1
+  require is_output(batches, reports, round, rules)
+  require contributor_count(waiting_in(reports, category, round)) >= rules.minimum_in(category)
 
   claim any batch in batches { batch.category == category }
 }

@@ -1,14 +1,16 @@
 // One value while it's held, and how it moves up its path.
 
 import bytes { Bytes }
+import ./rules { Rules }
 import ./terms { Category, Period, Quorum }
 
 pub type Report<T: Owned + Copy> {
   pub readonly value: T,
   pub readonly contributor: Text,
   pub readonly path: List<Text>,
-  pub readonly wait: Period,
-  // The writer's own minimum, if they stated one.
+  // The writer's own wait and minimum, if they stated them. A save from before there were terms
+  // states the policy's wait in place of none, which comes to the same in a pool that has no terms.
+  pub readonly wait: Period?,
   pub readonly min_contributors: Quorum?,
   // The first round that it could take part in. The exact time of its arrival is never kept.
   pub readonly joined: Moment,
@@ -16,8 +18,6 @@ pub type Report<T: Owned + Copy> {
   pub readonly level: Size,
   pub readonly since: Moment,
 } where level < path.size
-  // It has waited in full in every category that it has left.
-  claim @since.micros() - @joined.micros() >= @level * @wait.micros()
 
 pub Report<T: Owned + Copy + Bytes<For>> is Bytes
 
@@ -25,7 +25,7 @@ pub fn Report.new(
   take value: T,
   take contributor: Text,
   take path: List<Text>,
-  wait: Period,
+  wait: Period?,
   min_contributors: Quorum?,
   joined: Moment,
 ) -> Report<T> {
@@ -47,8 +47,9 @@ pub fn Report.accepts(self, headcount: Int) -> Bool { (@min_contributors else 1)
 
 // Moves a report that the round didn't release up by one category, if its wait has passed. Returns
 // none if its path has run out. The wait starts again, so a late round never skips a category.
-pub fn Report.aged(self, round: Moment) -> Report<T>? {
-  spec has_waited = round.micros() - @since.micros() >= @wait.micros()
+pub fn Report.aged(self, round: Moment, rules: Rules) -> Report<T>? {
+  spec has_waited =
+    round.micros() - @since.micros() >= rules.wait_in(@path[@level..], @wait).micros()
 
   claim (result is none) == (has_waited and @level == @path.size - 1)
   claim if result is some(next) {
@@ -63,9 +64,22 @@ pub fn Report.aged(self, round: Moment) -> Report<T>? {
       }
   }
 
-  if round - @since < @wait { return self }
+  if round - @since < rules.find_wait(@path[@level..], @wait) { return self }
   if @level + 1 == @path.size { return none }
   Report { ..self, level: @level + 1, since: round }
+}
+
+// Whether it has had time for its whole wait in every category that it has left.
+pub fn Report.has_waited_in_full(self, rules: Rules) -> Bool {
+  claim result == (@since.micros() - @joined.micros() >= rules.waits_along(@path, @level, @wait))
+
+  var spare = @since.micros() - @joined.micros()
+  for level in 0..@level {
+    if spare < 0 { return false }
+    spare -= rules.find_wait(@path[level..], @wait).micros()
+  }
+
+  spare >= 0
 }
 
 // The claims are written in these terms, which share nothing with the code above.
@@ -88,8 +102,12 @@ pub spec fn waiting_in<T: Owned + Copy>(
 }
 
 // `aged` has claims of its own, which say what this is.
-pub spec fn all_aged<T: Owned + Copy>(reports: [Report<T>], round: Moment) -> [Report<T>] {
-  reports.filter_map(report => report.aged(round))
+pub spec fn all_aged<T: Owned + Copy>(
+  reports: [Report<T>],
+  round: Moment,
+  rules: Rules,
+) -> [Report<T>] {
+  reports.filter_map(report => report.aged(round, rules))
 }
 
 pub proof fn repeats_count_once<T: Owned + Copy>(reports: [Report<T>], author: Text) {

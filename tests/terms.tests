@@ -1,9 +1,49 @@
 // A category's own wait and minimum.
 
 import company { BadTerms, Pool, Terms }
-import ./days { acme, day, legal, policy, restarted }
+import ./days { Write, acme, day, legal, outcome, policy, restarted }
+
+const engineering: List<Text> = ["Engineering", "Acme"]
+const search: List<Text> = ["Search", "Engineering", "Acme"]
+const patents: List<Text> = ["Patents", "Legal", "Acme"]
 
 fn pool_with(terms: [Terms]) -> Pool<Text> { Pool<Text>.with_terms(policy, terms) }
+
+fn quiet_box() -> Pool<Text> {
+  pool_with([Terms { category: engineering, wait: day }, Terms { category: acme, wait: 30 * day }])
+}
+
+test "a value waits in each category for as long as that category says" {
+  ann = Write { who: "ann", path: search }
+  expect outcome(quiet_box(), [ann]) == ["day 35, 1 discarded"]
+  expect outcome(quiet_box(), [ann, Write { who: "bob", path: acme }]) == ["day 6, Acme: ann bob"]
+  expect outcome(quiet_box(), [ann, Write { who: "bob", path: acme, on: 34 }])
+    == ["day 35, Acme: ann bob"]
+}
+
+test "a submission's wait replaces every category's, even if it's the same as the policy's" {
+  (wait, discarded_on) = each((2 * day, 7), (policy.wait, 10))
+  expect outcome(quiet_box(), [Write { who: "ann", path: search, wait }])
+    == ["day {discarded_on}, 1 discarded"]
+}
+
+fn careful_box() -> Pool<Text> { pool_with([Terms { category: legal, min_contributors: 3 }]) }
+
+test "a category's minimum holds whatever its writers ask for, and not in the one above" {
+  writes = [
+    Write { who: "ann", path: legal, minimum: 1 },
+    Write { who: "bob", path: legal, minimum: 2 },
+    Write { who: "cat", path: legal, on: 3 },
+  ]
+  expect outcome(careful_box(), writes[..2]) == ["day 5, Acme: ann bob"]
+  expect outcome(careful_box(), writes) == ["day 4, Legal/Acme: ann bob cat"]
+}
+
+test "terms don't apply inside their category, or to another of the same name" {
+  path: List<Text> = each(patents, ["Legal", "Other"], ["Legal"])
+  expect outcome(careful_box(), [Write { who: "ann", path }, Write { who: "bob", path }])
+    == ["day 1, {path.join("/")}: ann bob"]
+}
 
 const for_nothing = Terms { category: [], wait: day }
 const enough = Terms { category: legal, min_contributors: 2 }
