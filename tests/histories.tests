@@ -2,7 +2,7 @@
 // and each value is the position of its submission, so that a test can trace it.
 
 import bytes
-import company { Batch, GapTooLong, Policy, Pool, Quorum }
+import company { Batch, GapTooLong, Policy, Pool, Quorum, Terms }
 import random
 
 const paths: List<List<Text>> = [
@@ -29,6 +29,7 @@ pub data History {
   needed: Int,
   interval: Int,
   wait: Int,
+  terms: List<Terms>,
   shuffle_seed: u64,
   submissions: List<Submission>,
   steps: List<Step>,
@@ -76,14 +77,46 @@ pub fn History.new(seed: Int) -> History {
     }
   }
 
-  History { needed, interval, wait, shuffle_seed: rng.next(), submissions, steps }
+  terms = if rng.chance(0.7) { random_terms(needed, edit rng) } else { [] }
+  History { needed, interval, wait, terms, shuffle_seed: rng.next(), submissions, steps }
 }
 
-pub fn History.wait_of(self, id: Int) -> Int { @submissions[id].own_wait else @wait }
+fn random_terms(needed: Int, edit rng: random.Rng) -> List<Terms> {
+  var categories = List<List<Text>>()
+  for path in paths {
+    for level in 0..path.size { categories.push_unique(copy path[level..]) }
+  }
+
+  rng.shuffle(edit categories)
+  categories[rng.below(categories.size)..].map(category => Terms {
+    category,
+    wait: if rng.chance(0.6) { rng.between(1, 25) * 1m } else { none },
+    min_contributors: if rng.chance(0.6) { needed + rng.below(3) } else { none },
+  })
+}
+
+fn History.terms_of(self, category: [Text]) -> read Terms? {
+  @terms.first_where(entry => entry.category == category)
+}
+
+pub fn History.wait_of(self, id: Int, category: [Text]) -> Int {
+  @submissions[id].own_wait
+    else @terms_of(category)?.wait.map(wait => wait.seconds() / 60)
+    else @wait
+}
+
+pub fn History.need_of(self, id: Int, category: [Text]) -> Int {
+  max(@submissions[id].own_minimum else 0, @terms_of(category)?.min_contributors else @needed)
+}
 
 pub fn History.play(self) -> List<Call> {
-  var pool =
-    Pool<Int>.new(Policy { min_contributors: @needed, wait: @wait * 1m, interval: @interval * 1m })
+  policy = Policy { min_contributors: @needed, wait: @wait * 1m, interval: @interval * 1m }
+  var pool = if @terms.is_empty() {
+    Pool<Int>.new(policy)
+  } else {
+    Pool<Int>.with_terms(policy, @terms)
+  }
+
   var rng = random.new(@shuffle_seed), calls = List<Call>(), submitted_count = 0
   for step in @steps {
     match step {

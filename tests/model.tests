@@ -12,14 +12,15 @@ test "no history exposes anyone" (seed: Int) {
       sources = batch.values.map(id => history.submissions[id])
       people = Set.of(sources.map(source => source.contributor)).size
       expect people >= history.needed
-      expect sources.all(source => people >= (source.own_minimum else 0))
       expect batch.released_at.micros() % (history.interval * 60_000_000) == 0
       expect batch.released_at <= at(call.time)
       for id in batch.values {
         source = history.submissions[id]
         moves = source.path.size - batch.category.size
         expect source.path[moves..] == batch.category
-        expect batch.released_at > at(source.arrived + moves * history.wait_of(id))
+        expect people >= history.need_of(id, batch.category)
+        waits = List.filled_by(moves, level => history.wait_of(id, source.path[level..]))
+        expect batch.released_at > at(source.arrived + waits.sum())
         expect released.add(id)
       }
     }
@@ -40,7 +41,7 @@ test "the pool agrees with a plain model" (seed: Int) {
       Submission { contributor, path, arrived, .. } = history.submissions[id]
       var from = max(arrived, last_round) + 1
       while from % history.interval != 0 { from += 1 }
-      waiters.push(Waiter { id, contributor, path, from, until: from + history.wait_of(id) })
+      waiters.push(Waiter { id, contributor, path, from, until: from + history.wait_of(id, path) })
     }
 
     admitted = call.submitted_count
@@ -78,7 +79,7 @@ fn model_round(edit waiters: List<Waiter>, history: History, round: Int) -> List
   for edit waiter in waiters {
     if waiter.until > round { continue }
     waiter.path.remove(0)
-    waiter.until = round + history.wait_of(waiter.id)
+    waiter.until = round + history.wait_of(waiter.id, waiter.path)
   }
 
   waiters.retain(waiter => not waiter.path.is_empty())
@@ -90,13 +91,10 @@ fn model_group(take group: List<Waiter>, history: History) -> List<Waiter> {
   loop {
     var people = List<Text>()
     for waiter in group { people.push_unique(waiter.contributor) }
-    unmet = group.find_where(waiter => need(waiter, history) > people.size) else return group
+    unmet = group.find_where(waiter => history.need_of(waiter.id, waiter.path) > people.size)
+      else return group
     group.remove(unmet)
   }
-}
-
-fn need(waiter: Waiter, history: History) -> Int {
-  max(history.submissions[waiter.id].own_minimum else 0, history.needed)
 }
 
 // Deals from the back of the batch. Each draw takes a value, and the last one fills the gap.

@@ -44,6 +44,11 @@ test "other names, and other times in the same intervals, change nothing" (seed:
   expect other.play() == seen
 }
 
+test "the order of the terms changes nothing" (seed: Int) {
+  history = History(seed)
+  expect History { ..history, terms: history.terms.reversed() }.play() == history.play()
+}
+
 fn with_values_sorted(take calls: List<Call>) -> List<Call> {
   for edit call in calls {
     for edit batch in call.batches { batch.values.sort() }

@@ -1,8 +1,8 @@
 import bytes { Bytes }
 import codec
-import company { Batch, Policy, Pool }
+import company { Batch, Policy, Pool, Terms }
 import random
-import ./days { Write, acme, outcome }
+import ./days { Write, acme, day, legal, outcome }
 import ./histories { History, Step }
 
 data Answer is Bytes { stars: Int, comment: Text }
@@ -169,6 +169,43 @@ fn try_every_changed_byte(sound: Pool<Answer>, hour: Int, stars: [Int]) {
 test "a damaged pool is refused, or keeps its contributors and their waits" {
   try_every_changed_byte(small_pool(), 5, [2, 5])
   try_every_changed_byte(busy_pool(), 8, [2, 3, 5])
+}
+
+// How many of Legal's values are released on a day, if that many others join Ann's the day before.
+fn released_with(take pool: Pool<Text>, others: Int, today: Int) -> Int {
+  _ = pool.release(at((today - 1) * day), _ => 0)
+  for other in 0..others { pool.submit("", "{other}", legal, at((today - 1) * day)) }
+  pool.release(at(today * day), _ => 0).sum(batch => batch.values.size)
+}
+
+test "a damaged pool is refused, or keeps its terms and its writer's minimum" {
+  terms: List<Terms> = [Terms { category: legal, wait: 5 * day, min_contributors: 3 }]
+  var sound = Pool<Text>.with_terms(days.policy, terms)
+  sound.submit("a", "ann", legal, at(12h), min_contributors: 4)
+  saved = bytes.encode(sound)
+  expect bytes.try_decode<Pool<Text>>(saved) is not none
+  for position in 0..saved.size {
+    var damaged = copy saved
+    for byte in 0..256 {
+      damaged[position] = u8(byte)
+      pool = bytes.try_decode<Pool<Text>>(damaged) else continue
+      expect pool.policy == days.policy and pool.terms == terms
+      expect released_with(pool, others: 2, today: 6) == 0
+      expect released_with(pool, others: 3, today: 6) == 4
+      expect released_with(pool, others: 3, today: 7) == 3
+    }
+  }
+}
+
+data SaveWithoutTerms { rest: bytes.Unknown }
+
+SaveWithoutTerms is Bytes { removed = ["terms"] }
+
+test "a save that has lost its terms doesn't pass for one from before there were any" {
+  terms: List<Terms> = each([], [Terms { category: legal, min_contributors: 3 }])
+  saved = bytes.encode(Pool<Text>.with_terms(days.policy, terms))
+  stripped = bytes.encode(try bytes.try_decode<SaveWithoutTerms>(saved))
+  expect (bytes.try_decode<Pool<Text>>(stripped) is not none) == terms.is_empty()
 }
 
 test "a damaged name doesn't make a lone writer count twice" {
