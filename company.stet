@@ -18,8 +18,9 @@ import ./core/terms as category_terms { are_sound }
 // The values of one category, in a shuffled order, and the round that released them.
 pub type Batch<T: Owned + Copy> = batching.Batch<T>
 
-pub type Quorum = category_terms.Quorum  // An Int that is at least 1.
-pub type Period = category_terms.Period  // A Duration that is more than 0.
+// A user's record of their saved types says which modules declare these two, so don't move them.
+pub type Quorum = Int where it >= 1
+pub type Period = report.Period  // A Duration that is more than 0.
 
 pub data Policy {
   // How many different contributors every batch needs. Terms and writers can only ask for more.
@@ -73,7 +74,7 @@ pub type Pool<T: Owned + Copy> {
   // Restoring a pool tests this, and so refuses one that's damaged or has no checksum.
   claim @crc == checksum_of(@policy, @terms, @last_round, @discarded_count, @held)
   claim are_sound(@terms, @policy.min_contributors)
-  claim every report in @held { report.has_waited_in_full(rules_of(@policy, @terms)) }
+  claim every report in @held { report.has_waited_in_full(Rules(@policy, @terms)) }
   claim every method { @policy == old @policy and @terms == old @terms }
 
 // A wait can outlast a process, so a pool can be saved. Its bytes say who wrote each value.
@@ -159,7 +160,7 @@ pub fn Pool.release(
 ) -> List<Batch<T>> fails GapTooLong {
   spec before = old @held
   spec due = now.round_down((old @policy).interval)
-  spec in_force = rules_of(old @policy, old @terms)
+  spec in_force = Rules(old @policy, old @terms)
   spec has_run = old @last_round is some(previous) and due <= previous
   spec unreleased = left_by(before, due, in_force)
 
@@ -237,7 +238,7 @@ pub fn Pool.release(
     }
   }
 
-  rules = rules_of(@policy, @terms)
+  rules = Rules(@policy, @terms)
   released = batching.full_batches(@held, round, rules, random_below)
 
   proof filter_same(
@@ -275,12 +276,6 @@ pub fn Pool.held_count(self) -> Size {
   @held.size
 }
 
-fn rules_of(policy: Policy, terms: [Terms]) -> Rules {
-  proved require are_sound(terms, policy.min_contributors)
-
-  Rules(policy.min_contributors, policy.wait, terms)
-}
-
 fn checksum_of<T: Owned + Copy>(
   policy: Policy,
   terms: [Terms],
@@ -307,7 +302,7 @@ fn checksum_of<T: Owned + Copy>(
 
 internal spec fn Pool.reports(self) -> [Report<T>] { @held }
 
-internal spec fn Pool.rules(self) -> Rules { rules_of(@policy, @terms) }
+internal spec fn Pool.rules(self) -> Rules { Rules(@policy, @terms) }
 
 internal spec fn Pool.latest_round(self) -> Moment? { @last_round }
 

@@ -2,10 +2,9 @@
 // A category is full if that group's headcount meets its minimum.
 
 import ./group { content_with, find_headcount, group_in, headcount }
-import ./report { Report, contributor_count, waiting_in }
+import ./report { Category, Report, contributor_count, waiting_in }
 import ./rules { Rules }
 import ./shuffle { Draw, drawn, is_shuffle, shuffle }
-import ./terms { Category }
 
 // The values of one category, released together. It has no place for a contributor or an arrival.
 pub data Batch<T: Owned + Copy> { category: Category, released_at: Moment, values: List<T> }

@@ -1,8 +1,14 @@
 // One value while it's held, and how it moves up its path.
 
 import bytes { Bytes }
+import ../company { Quorum }
 import ./rules { Rules }
-import ./terms { Category, Period, Quorum }
+
+// A category's name, followed by those of the categories that it's inside. It takes all of them to
+// tell apart two departments' teams that have the same name.
+pub type Category = List<Text>
+
+pub type Period = Duration where it > 0s
 
 pub type Report<T: Owned + Copy> {
   pub readonly value: T,

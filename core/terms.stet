@@ -1,11 +1,7 @@
 // The waits and minimums that categories have in place of the policy's.
 
-// A category's name, followed by those of the categories that it's inside. It takes all of them to
-// tell apart two departments' teams that have the same name.
-pub type Category = List<Text>
-
-pub type Period = Duration where it > 0s
-pub type Quorum = Int where it >= 1
+import ../company { Quorum }
+import ./report { Category, Period }
 
 pub data Terms { category: Category, wait: Period? = none, min_contributors: Quorum? = none }
 
