@@ -10,10 +10,12 @@ import ./core/batch as batching {
 }
 import ./core/checksum
 import ./core/group { group_in }
-import ./core/report { Report, all_aged, contributor_count, repeats_count_once, waiting_in }
+import ./core/report {
+  Report, aging_cuts_no_wait, all_aged, contributor_count, have_waited_in_full, repeats_count_once,
+}
 import ./core/rules { Rules }
 import ./core/shuffle { drawn }
-import ./core/terms as category_terms { are_sound }
+import ./core/terms as category_terms { are_faultless, are_sound, is_first_fault }
 
 // The values of one category, in a shuffled order, and the round that released them.
 pub type Batch<T: Owned + Copy> = batching.Batch<T>
@@ -74,7 +76,7 @@ pub type Pool<T: Owned + Copy> {
   // Restoring a pool tests this, and so refuses one that's damaged or has no checksum.
   claim @crc == checksum_of(@policy, @terms, @last_round, @discarded_count, @held)
   claim are_sound(@terms, @policy.min_contributors)
-  claim every report in @held { report.has_waited_in_full(Rules(@policy, @terms)) }
+  claim have_waited_in_full(@held, Rules(@policy, @terms))
   claim every method { @policy == old @policy and @terms == old @terms }
 
 // A wait can outlast a process, so a pool can be saved. Its bytes say who wrote each value.
@@ -91,6 +93,8 @@ pub fn Pool.new(policy: Policy) -> Pool<T> {
 
 // Makes a pool in which some categories have their own wait or minimum, for the whole of its life.
 pub fn Pool.with_terms(policy: Policy, terms: [Terms]) -> Pool<T> fails BadTerms {
+  claim succeeds == are_faultless(terms, terms.size, policy.min_contributors)
+  claim if fails BadTerms(refusal) { is_first_fault(refusal, terms, policy.min_contributors) }
   claim if succeeds {
     result.policy == policy
       and is_permutation(result.terms, terms)
@@ -180,6 +184,18 @@ pub fn Pool.release(
     every batch in result { is_batch_of(batch, before, due, in_force) }
   }
 
+  // No value is among fewer than its writer, its category or the policy asked for.
+  claim if succeeds {
+    every batch in result {
+      every report in group_in(before, batch.category, due) {
+        contributor_count(group_in(before, batch.category, due)) >= max(
+          report.min_contributors else 0,
+          max(in_force.minimum_in(batch.category), @policy.min_contributors),
+        )
+      }
+    }
+  }
+
   // Its order is the one that the supplied numbers choose, whatever its size.
   claim if succeeds { are_shuffled(result, before, due, drawn()) }
 
@@ -239,6 +255,7 @@ pub fn Pool.release(
   }
 
   rules = Rules(@policy, @terms)
+  prove every report in before { report.spare_time(rules) >= 0 }
   released = batching.full_batches(@held, round, rules, random_below)
 
   proof filter_same(
@@ -248,6 +265,7 @@ pub fn Pool.release(
   )
   @held.retain(report => not released.includes(report, round))
   unreleased_count = @held.size
+  proof aging_cuts_no_wait(@held, round, rules)
   @held = @held.filter_map(report => report.aged(round, rules))
   @discarded_count += unreleased_count - @held.size
   @last_round = round
@@ -318,8 +336,8 @@ internal proof fn Pool.one_author_counts_once(self, author: Text) {
   require @is_all_from(author)
 
   claim every category: List<Text> {
-    every round: Moment { contributor_count(waiting_in(@held, category, round)) <= 1 }
+    every round: Moment { contributor_count(group_in(@held, category, round)) <= 1 }
   } by {
-    repeats_count_once(waiting_in(@held, category, round), author)
+    repeats_count_once(group_in(@held, category, round), author)
   }
 }

@@ -2,11 +2,14 @@
 // here for its proofs, and the package's users can't import it.
 
 import bytes { Bytes }
-import ./company { Batch, Period, Policy, Pool }
-import ./core/batch { left_by }
+import ./company { Batch, Period, Policy, Pool, Quorum }
+import ./core/batch { is_released, left_by }
+import ./core/counting { contributors_of }
 import ./core/fairness
+import ./core/group { headcount_at_least }
 import ./core/likeness { are_alike, have_same_numbers, is_renaming }
-import ./core/report { Report, all_aged, contributor_count }
+import ./core/report { Report, all_aged, contributor_count, waiting_in }
+import ./core/rules { Rules }
 import ./core/shuffle { drawn }
 
 // No list of suspects that's shorter than the count can account for all of the reports.
@@ -24,29 +27,52 @@ pub proof fn no_smaller_group_wrote_it<T: Owned + Copy>(reports: [Report<T>], su
   }
 }
 
+// Any of a category's values that would be enough by themselves are released, whatever else is
+// waiting there, and however many its writers asked for.
+pub proof fn nobody_holds_back_the_rest<T: Owned + Copy>(
+  reports: [Report<T>],
+  category: [Text],
+  round: Moment,
+  rules: Rules,
+  rest: [Report<T>],
+) {
+  require every report in rest {
+    (any waiter in waiting_in(reports, category, round) { identical(waiter, report) })
+      and contributor_count(rest) >= max(report.min_contributors else 0, rules.minimum_in(category))
+  }
+
+  claim every report in rest { is_released(report, reports, round, rules) }
+
+  headcount_at_least(waiting_in(reports, category, round), contributors_of(rest))
+}
+
 // Stands for the user's randomness. Nothing is promised of its answers, so the proofs hold for any:
 // fair or biased, repeated, or out of range.
 pub port Dice {
   roll(sides: Int) -> Int
 }
 
-pub type Call<T: Owned + Copy> = submit(T, List<Text>, Moment, Period?) | release(Moment, Duration)
+pub type Call<T: Owned + Copy> =
+  | submit(T, List<Text>, Moment, Period?, Quorum?)
+  | release(Moment, Duration)
 
 // Someone who writes alone is never published, whatever they submit and whatever the clock does.
-fn write_alone<T: Owned + Copy>(policy: Policy, author: Text, calls: [Call<T>]) -> List<Batch<T>> {
-  require policy.min_contributors >= 2
+fn write_alone<T: Owned + Copy>(empty: Pool<T>, author: Text, calls: [Call<T>]) -> List<Batch<T>> {
+  require empty.held_count() == 0, empty.policy.min_contributors >= 2
 
   claim result.is_empty()
 
-  var pool = Pool<T>.new(policy), published = List<Batch<T>>()
+  var pool = copy empty, published = List<Batch<T>>()
   for call in calls {
-    invariant published.is_empty() and pool.policy == policy
+    invariant published.is_empty() and pool.policy == empty.policy
 
     // No category can fill, since all that the pool holds is from one contributor.
     invariant pool.is_all_from(author)
 
     match call {
-      :submit(value, path, now, wait) => pool.submit(value, author, path, now, wait) catch _ {
+      :submit(value, path, now, wait, minimum) => pool.submit(
+        value, author, path, now, wait, minimum,
+      ) catch _ {
         continue
       }
       :release(now, max_gap) => {
@@ -65,6 +91,7 @@ data Arrival<T: Owned + Copy> {
   contributor: Text,
   path: List<Text>,
   wait: Period?,
+  minimum: Quorum?,
   time: Moment,
   other_time: Moment,
 }
@@ -82,33 +109,33 @@ fn submit_at_either_time<T: Owned + Copy>(
 ) -> (Pool<T>, Pool<T>) {
   claim if arrival.stays_in_interval(pool.policy.interval) { identical(result.0, result.1) }
 
-  Arrival { value, contributor, path, wait, time, other_time } = arrival
+  Arrival { value, contributor, path, wait, minimum, time, other_time } = arrival
   var a = pool, b = pool
-  a.submit(value, contributor, path, time, wait) catch _ {}
-  b.submit(value, contributor, path, other_time, wait) catch _ {}
+  a.submit(value, contributor, path, time, wait, minimum) catch _ {}
+  b.submit(value, contributor, path, other_time, wait, minimum) catch _ {}
   (a, b)
 }
 
 // What's released doesn't say who wrote it or when. This plays any history twice, the second time
 // under other names and at other times in the same intervals. `release_both` compares each round.
 fn play_twice<T: Owned + Copy>(
-  policy: Policy,
+  empty: Pool<T>,
   aliases: Map<Text, Text>,
   events: [Event<T>],
 ) -> (Pool<T>, Pool<T>) {
-  proved require is_renaming(aliases)
+  proved require empty.held_count() == 0, is_renaming(aliases)
   proved require every event in events {
     if event is :submit(arrival) {
-      aliases.has(arrival.contributor) and arrival.stays_in_interval(policy.interval)
+      aliases.has(arrival.contributor) and arrival.stays_in_interval(empty.policy.interval)
     }
   }
 
   claim differ_only_in_names(result.0, result.1, aliases)
 
-  var a = Pool<T>.new(policy), b = Pool<T>.new(policy)
+  var a = empty, b = empty
   for event in events {
     // This is what `release_both` needs, so its claim covers every round.
-    invariant a.policy == policy and differ_only_in_names(a, b, aliases)
+    invariant a.policy == empty.policy and differ_only_in_names(a, b, aliases)
 
     match event {
       :submit(arrival) => submit_to_both(edit a, edit b, aliases, arrival)
@@ -130,12 +157,12 @@ fn submit_to_both<T: Owned + Copy>(
 
   claim differ_only_in_names(a, b, aliases) and a.policy == old a.policy
 
-  Arrival { value, contributor, path, wait, time, other_time } = arrival
+  Arrival { value, contributor, path, wait, minimum, time, other_time } = arrival
 
   // Both times lead to the same round, which is all that a pool keeps of them.
   prove a.next_round(time) == b.next_round(other_time)
-  a.submit(value, contributor, path, time, wait) catch _ {}
-  b.submit(value, aliases[contributor], path, other_time, wait) catch _ {}
+  a.submit(value, contributor, path, time, wait, minimum) catch _ {}
+  b.submit(value, aliases[contributor], path, other_time, wait, minimum) catch _ {}
 }
 
 // Given the same numbers, the two pools release the same batches, in the same order.
@@ -196,6 +223,7 @@ spec fn differ_only_in_names<T: Owned + Copy>(
   aliases: Map<Text, Text>,
 ) -> Bool {
   a.policy == b.policy
+    and identical(a.terms, b.terms)
     and a.latest_round() == b.latest_round()
     and a.discarded_count == b.discarded_count
     and are_alike(a.reports(), b.reports(), aliases)
@@ -249,8 +277,8 @@ fn round_never_panics<T: Owned + Copy>(edit pool: Pool<T>, now: Moment, max_gap:
 fn submission_never_panics<T: Owned + Copy>(edit pool: Pool<T>, arrival: Arrival<T>) {
   claim never panics
 
-  Arrival { value, contributor, path, wait, time, .. } = arrival
-  pool.submit(value, contributor, path, time, wait) catch _ {}
+  Arrival { value, contributor, path, wait, minimum, time, .. } = arrival
+  pool.submit(value, contributor, path, time, wait, minimum) catch _ {}
 }
 
 // Any pool that's saved can be restored, and is then just as it was.
@@ -292,16 +320,18 @@ pub fn prove_for_each_type(policy: Policy) {
 
 // Name every law here. Each is proved for all of its arguments, and not just for these.
 fn prove_for<T: Owned + Copy>(policy: Policy, arrivals: [Arrival<T>]) {
+  var pool = Pool<T>.with_terms(policy, []) catch _ { Pool<T>.new(policy) }
+
   // No proof uses these steps, but without them the lemmas would only be proved for Int.
   proof {
     no_smaller_group_wrote_it<T>([], [])
+    nobody_holds_back_the_rest<T>([], [], Moment.epoch(), pool.rules(), [])
     fairness.every_order_can_be_drawn<T>([], [])
     fairness.no_order_is_drawn_twice<T>([], [], [], [])
   }
 
-  _ = write_alone<T>(policy, "", [])
-  _ = play_twice<T>(policy, Map(), [])
-  var pool = Pool<T>.new(policy)
+  _ = write_alone<T>(pool, "", [])
+  _ = play_twice<T>(pool, Map(), [])
   round_never_panics(edit pool, Moment.epoch(), 0s)
   wrong_date_never_stops_it(edit pool, Moment.epoch(), Moment.epoch())
   for arrival in arrivals {

@@ -1,7 +1,7 @@
 // Turns the largest group of each full category into a batch. This is the only way out for a value.
 // A category is full if that group's headcount meets its minimum.
 
-import ./group { content_with, find_headcount, group_in, headcount }
+import ./group { asked_by, content_with, find_headcount, group_in, headcount, headcount_is_exact }
 import ./report { Category, Report, contributor_count, waiting_in }
 import ./rules { Rules }
 import ./shuffle { Draw, drawn, is_shuffle, shuffle }
@@ -24,18 +24,27 @@ pub fn full_batches<T: Owned + Copy>(
   rules: Rules,
   random_below: fn(Int) -> Int,
 ) -> Released<T> {
-  claim every batch in result.batches { is_batch_of(batch, reports, round, rules) }
+  claim is_output(result.batches, reports, round, rules)
   claim are_shuffled(result.batches, reports, round, drawn())
   claim every report in reports {
-    if is_in_full_category(report, reports, round, rules) {
-      any batch in result.batches { batch.category == report.path[report.level..] }
-    }
+    result.includes(report, round) == is_released(report, reports, round, rules)
   }
 
-  claim every j in 0..result.batches.size {
-    every i in 0..j { result.batches[i].category < result.batches[j].category }
-  }
+  var released = unshuffled_batches(reports, round, rules)
+  spec unshuffled = released.batches
+  shuffle_each(edit released.batches, random_below)
+  proof shuffling_keeps_the_output(released.batches, unshuffled, reports, round, rules)
+  proof shuffles_are_of_groups(released.batches, unshuffled, reports, round, drawn())
+  released
+}
 
+fn unshuffled_batches<T: Owned + Copy>(
+  reports: [Report<T>],
+  round: Moment,
+  rules: Rules,
+) -> Released<T> {
+  claim is_output(result.batches, reports, round, rules)
+  claim are_in_order_of_arrival(result.batches, reports, round)
   claim every report in reports {
     result.includes(report, round) == is_released(report, reports, round, rules)
   }
@@ -43,28 +52,47 @@ pub fn full_batches<T: Owned + Copy>(
   waiting = group_by_category(reports, round)
   headcounts = full_headcounts(waiting, rules)
   categories = sorted_categories(headcounts)
+  prove every report in reports {
+    if is_in_full_category(report, reports, round, rules) { headcounts.has(report.category()) }
+  }
+
+  prove every report in reports {
+    if is_in_full_category(report, reports, round, rules) {
+      any category in categories { category == report.path[report.level..] }
+    }
+  }
+
   var batches = List<Batch<T>>()
   for at, category in categories {
     invariant batches.size == at and every i, batch in batches { batch.category == categories[i] }
-    invariant are_shuffled(batches, reports, round, drawn())
+    invariant every batch in batches { is_batch_of(batch, reports, round, rules) }
+    invariant are_in_order_of_arrival(batches, reports, round)
 
-    spec earlier_batches = batches
-    spec earlier_draws = drawn()
-    count = headcounts[category]
-    var values = accepting_values(waiting[category], count)
-    shuffle(edit values, random_below)
-    prove is_permutation(values, group_in(reports, category, round).map(report => report.value))
+    values = accepting_values(waiting[category], headcounts[category])
+    prove identical(waiting[category], waiting_in(reports, category, round))
+    prove identical(values, group_in(reports, category, round).map(report => report.value))
+    proof headcount_is_exact(waiting_in(reports, category, round))
     batches.push(Batch { category, released_at: round, values })
-    prove identical(batches[..at], earlier_batches)
-    prove identical(drawn()[..earlier_draws.size], earlier_draws)
-    prove is_shuffle(
-      batches[at].values,
-      group_in(reports, category, round).map(report => report.value),
-      drawn()[earlier_draws.size..],
-    )
   }
 
   Released { batches, headcounts }
+}
+
+fn shuffle_each<T: Owned + Copy>(edit batches: [Batch<T>], random_below: fn(Int) -> Int) {
+  claim are_reordered(batches, old batches) and are_shuffles(batches, old batches, drawn())
+
+  for at in 0..batches.size {
+    invariant are_reordered(batches, old batches)
+    invariant every i in at..batches.size { identical(batches[i], (old batches)[i]) }
+    invariant are_shuffles(batches[..at], old batches, drawn())
+
+    spec earlier_batches = batches[..at]
+    spec earlier_draws = drawn()
+    shuffle(edit batches[at].values, random_below)
+    prove identical(batches[..at + 1][..at], earlier_batches)
+    prove identical(drawn()[..earlier_draws.size], earlier_draws)
+    prove is_shuffle(batches[at].values, (old batches)[at].values, drawn()[earlier_draws.size..])
+  }
 }
 
 fn group_by_category<T: Owned + Copy>(
@@ -135,6 +163,24 @@ fn accepting_values<T: Owned + Copy>(reports: [Report<T>], count: Int) -> List<T
   reports.filter_map(report => if report.accepts(count) { some(report.value) } else { none })
 }
 
+// All that `Pool.release` claims of the batches of a round that it runs, apart from their shuffles.
+pub spec fn is_output<T: Owned + Copy>(
+  batches: [Batch<T>],
+  reports: [Report<T>],
+  round: Moment,
+  rules: Rules,
+) -> Bool {
+  (every batch in batches { is_batch_of(batch, reports, round, rules) })
+    and (every report in reports {
+      if is_in_full_category(report, reports, round, rules) {
+        any batch in batches { batch.category == report.path[report.level..] }
+      }
+    })
+    and every j in 0..batches.size {
+      every i in 0..j { batches[i].category < batches[j].category }
+    }
+}
+
 // The batch has exactly the values of its category's largest group, whose contributors are as many
 // as the category needs, and as each of its writers asked for.
 pub spec fn is_batch_of<T: Owned + Copy>(
@@ -183,8 +229,7 @@ pub spec fn is_released<T: Owned + Copy>(
   rules: Rules,
 ) -> Bool {
   is_in_full_category(report, reports, round, rules)
-    and (report.min_contributors else 1)
-      <= headcount(waiting_in(reports, report.path[report.level..], round))
+    and asked_by(report) <= headcount(waiting_in(reports, report.path[report.level..], round))
 }
 
 // The reports that a round doesn't release.
@@ -194,6 +239,74 @@ pub spec fn left_by<T: Owned + Copy>(
   rules: Rules,
 ) -> [Report<T>] {
   reports.filter(report => not is_released(report, reports, round, rules))
+}
+
+spec fn are_in_order_of_arrival<T: Owned + Copy>(
+  batches: [Batch<T>],
+  reports: [Report<T>],
+  round: Moment,
+) -> Bool {
+  every batch in batches {
+    identical(batch.values, group_in(reports, batch.category, round).map(report => report.value))
+  }
+}
+
+spec fn are_reordered<T: Owned + Copy>(batches: [Batch<T>], originals: [Batch<T>]) -> Bool {
+  batches.size == originals.size and every i in 0..batches.size {
+    batches[i].category == originals[i].category
+      and batches[i].released_at == originals[i].released_at
+      and is_permutation(batches[i].values, originals[i].values)
+  }
+}
+
+// Each batch in turn is what its own draws make of the original at the same position.
+spec fn are_shuffles<T: Owned + Copy>(
+  batches: [Batch<T>],
+  originals: [Batch<T>],
+  draws: [Draw],
+) -> Bool {
+  last = batches.last() else return draws.is_empty()
+  original = originals.get(batches.size - 1) else return false
+  start = draws.size - max(original.values.size - 1, 0)
+  start >= 0
+    and is_shuffle(last.values, original.values, draws[start..])
+    and are_shuffles(batches[..batches.size - 1], originals, draws[..start])
+}
+
+proof fn shuffling_keeps_the_output<T: Owned + Copy>(
+  batches: [Batch<T>],
+  originals: [Batch<T>],
+  reports: [Report<T>],
+  round: Moment,
+  rules: Rules,
+) {
+  require are_reordered(batches, originals), is_output(originals, reports, round, rules)
+
+  claim is_output(batches, reports, round, rules)
+
+  prove every i in 0..batches.size { is_batch_of(originals[i], reports, round, rules) }
+  prove every i in 0..batches.size { is_batch_of(batches[i], reports, round, rules) }
+}
+
+proof fn shuffles_are_of_groups<T: Owned + Copy>(
+  batches: [Batch<T>],
+  originals: [Batch<T>],
+  reports: [Report<T>],
+  round: Moment,
+  draws: [Draw],
+) {
+  require batches.size <= originals.size,
+    every i in 0..batches.size { batches[i].category == originals[i].category }
+  require are_shuffles(batches, originals, draws),
+    are_in_order_of_arrival(originals, reports, round)
+
+  claim are_shuffled(batches, reports, round, draws)
+
+  if not batches.is_empty() {
+    spec last = batches.size - 1
+    spec start = draws.size - max(originals[last].values.size - 1, 0)
+    shuffles_are_of_groups(batches[..last], originals, reports, round, draws[..start])
+  }
 }
 
 proof fn waiting_in_two_steps<T: Owned + Copy>(

@@ -1,7 +1,11 @@
 // Lemmas about two lists of reports that differ only in their contributors' names: a round does the
 // same to both. None of this is ever run.
 
-import ./batch { Batch, are_shuffled, is_batch_of, is_in_full_category, left_by }
+import ./batch { Batch, are_shuffled, is_output, is_released, left_by }
+import ./counting { contributors_of }
+import ./group {
+  asked_by, content_with, group_in, headcount, headcount_at_least, headcount_is_exact,
+}
 import ./report { Report, all_aged, contributor_count, waiting_in }
 import ./rules { Rules }
 import ./shuffle { Draw }
@@ -18,6 +22,7 @@ spec fn is_like<T: Owned + Copy>(a: Report<T>, b: Report<T>, aliases: Map<Text, 
     and identical(a.value, b.value)
     and a.path == b.path
     and a.wait == b.wait
+    and a.min_contributors == b.min_contributors
     and a.joined == b.joined
     and a.level == b.level
     and a.since == b.since
@@ -48,7 +53,7 @@ pub proof fn the_same_are_left<T: Owned + Copy>(
   claim are_alike(left_by(a, round, rules), left_by(b, round, rules), aliases)
 
   prove every i in 0..a.size {
-    is_in_full_category(a[i], a, round, rules) == is_in_full_category(b[i], b, round, rules)
+    is_released(a[i], a, round, rules) == is_released(b[i], b, round, rules)
   } by {
     the_same_are_waiting(a, b, aliases, a[i].path[a[i].level..], round)
   }
@@ -57,8 +62,8 @@ pub proof fn the_same_are_left<T: Owned + Copy>(
     a,
     b,
     aliases,
-    report => not is_in_full_category(report, a, round, rules),
-    report => not is_in_full_category(report, b, round, rules),
+    report => not is_released(report, a, round, rules),
+    report => not is_released(report, b, round, rules),
   )
 }
 
@@ -90,8 +95,11 @@ proof fn the_same_are_waiting<T: Owned + Copy>(
   spec in_a = waiting_in(a, category, round)
   spec in_b = waiting_in(b, category, round)
 
-  claim contributor_count(in_a) == contributor_count(in_b)
-  claim identical(in_a.map(report => report.value), in_b.map(report => report.value))
+  claim headcount(in_a) == headcount(in_b)
+  claim identical(
+    group_in(a, category, round).map(report => report.value),
+    group_in(b, category, round).map(report => report.value),
+  )
 
   filters_agree(
     a,
@@ -100,7 +108,51 @@ proof fn the_same_are_waiting<T: Owned + Copy>(
     report => report.since <= round and report.path[report.level..] == category,
     report => report.since <= round and report.path[report.level..] == category,
   )
-  counts_agree(in_a, in_b, aliases)
+  headcounts_agree(in_a, in_b, aliases)
+  the_same_are_content(in_a, in_b, aliases, headcount(in_a))
+}
+
+proof fn the_same_are_content<T: Owned + Copy>(
+  a: [Report<T>],
+  b: [Report<T>],
+  aliases: Map<Text, Text>,
+  count: Int,
+) {
+  require is_renaming(aliases), are_alike(a, b, aliases)
+
+  claim are_alike(content_with(a, count), content_with(b, count), aliases)
+  claim contributor_count(content_with(a, count)) == contributor_count(content_with(b, count))
+
+  filters_agree(
+    a,
+    b,
+    aliases,
+    report => asked_by(report) <= count,
+    report => asked_by(report) <= count,
+  )
+  counts_agree(content_with(a, count), content_with(b, count), aliases)
+}
+
+proof fn headcounts_agree<T: Owned + Copy>(
+  a: [Report<T>],
+  b: [Report<T>],
+  aliases: Map<Text, Text>,
+) {
+  require is_renaming(aliases), are_alike(a, b, aliases)
+
+  claim headcount(a) == headcount(b)
+
+  prove headcount(a) <= headcount(b) by {
+    headcount_is_exact(a)
+    the_same_are_content(a, b, aliases, headcount(a))
+    headcount_at_least(b, contributors_of(content_with(b, headcount(a))))
+  }
+
+  prove headcount(b) <= headcount(a) by {
+    headcount_is_exact(b)
+    the_same_are_content(a, b, aliases, headcount(b))
+    headcount_at_least(a, contributors_of(content_with(a, headcount(b))))
+  }
 }
 
 proof fn filters_agree<T: Owned + Copy>(
@@ -131,24 +183,6 @@ proof fn counts_agree<T: Owned + Copy>(a: [Report<T>], b: [Report<T>], aliases: 
       (a[i].contributor == a[last].contributor) == (b[i].contributor == b[last].contributor)
     }
   }
-}
-
-// All that `Pool.release` claims of the batches of a round that it runs.
-pub spec fn is_output<T: Owned + Copy>(
-  batches: [Batch<T>],
-  reports: [Report<T>],
-  round: Moment,
-  rules: Rules,
-) -> Bool {
-  (every batch in batches { is_batch_of(batch, reports, round, rules) })
-    and (every report in reports {
-      if is_in_full_category(report, reports, round, rules) {
-        any batch in batches { batch.category == report.path[report.level..] }
-      }
-    })
-    and every j in 0..batches.size {
-      every i in 0..j { batches[i].category < batches[j].category }
-    }
 }
 
 pub proof fn categories_agree<T: Owned + Copy>(
@@ -189,7 +223,7 @@ proof fn released_if_full<T: Owned + Copy>(
   category: [Text],
 ) {
   require is_output(batches, reports, round, rules)
-  require contributor_count(waiting_in(reports, category, round)) >= rules.minimum_in(category)
+  require headcount(waiting_in(reports, category, round)) >= rules.minimum_in(category)
 
   claim any batch in batches { batch.category == category }
 }
@@ -216,7 +250,7 @@ pub proof fn orders_agree<T: Owned + Copy>(
 
   if not from_a.is_empty() {
     spec last = from_a.size - 1
-    spec count = max(waiting_in(a, from_a[last].category, round).size - 1, 0)
+    spec count = max(group_in(a, from_a[last].category, round).size - 1, 0)
     the_same_are_waiting(a, b, aliases, from_a[last].category, round)
     orders_agree(
       a,

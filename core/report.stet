@@ -75,12 +75,21 @@ pub fn Report.aged(self, round: Moment, rules: Rules) -> Report<T>? {
   Report { ..self, level: @level + 1, since: round }
 }
 
-// Whether it has had time for its whole wait in every category that it has left.
-pub fn Report.has_waited_in_full(self, rules: Rules) -> Bool {
-  claim result == (@since.micros() - @joined.micros() >= rules.waits_along(@path, @level, @wait))
+// Whether each has had time for its whole wait in every category that it has left.
+pub fn have_waited_in_full<T: Owned + Copy>(reports: [Report<T>], rules: Rules) -> Bool {
+  claim result == every report in reports { report.spare_time(rules) >= 0 }
+
+  reports.all(report => report.has_waited_in_full(rules))
+}
+
+fn Report.has_waited_in_full(self, rules: Rules) -> Bool {
+  claim result == (@spare_time(rules) >= 0)
 
   var spare = @since.micros() - @joined.micros()
   for level in 0..@level {
+    invariant spare == @since.micros() - @joined.micros() - rules.waits_along(@path, level, @wait)
+
+    proof rules.waits_add_up(@path, level, @level, @wait)
     if spare < 0 { return false }
     spare -= rules.find_wait(@path[level..], @wait).micros()
   }
@@ -89,6 +98,11 @@ pub fn Report.has_waited_in_full(self, rules: Rules) -> Bool {
 }
 
 // The claims are written in these terms, which share nothing with the code above.
+
+// How much longer it took to reach its category than its waits in the narrower ones add up to.
+pub spec fn Report.spare_time(self, rules: Rules) -> Int {
+  @since.micros() - @joined.micros() - rules.waits_along(@path, @level, @wait)
+}
 
 // Only a contributor's first report counts.
 pub spec fn contributor_count<T: Owned + Copy>(reports: [Report<T>]) -> Int {
@@ -122,4 +136,18 @@ pub proof fn repeats_count_once<T: Owned + Copy>(reports: [Report<T>], author: T
   claim contributor_count(reports) <= 1
 
   if reports.size > 1 { repeats_count_once(reports[..reports.size - 1], author) }
+}
+
+pub proof fn aging_cuts_no_wait<T: Owned + Copy>(
+  reports: [Report<T>],
+  round: Moment,
+  rules: Rules,
+) {
+  require every report in reports { report.spare_time(rules) >= 0 }
+
+  claim every report in all_aged(reports, round, rules) { report.spare_time(rules) >= 0 }
+
+  if not reports.is_empty() {
+    aging_cuts_no_wait(reports[..reports.size - 1], round, rules)
+  }
 }

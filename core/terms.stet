@@ -21,21 +21,22 @@ BadTerms is Shown {
 
 // Refuses the first bad entry, or else sorts the terms, so that their order can't affect anything.
 pub fn checked(terms: [Terms], policy_minimum: Quorum) -> List<Terms> fails BadTerms {
-  claim succeeds == every at in 0..terms.size { fault_at(terms, at, policy_minimum) is none }
-  claim if fails BadTerms(refusal) {
-    any at in 0..terms.size {
-      refusal.category == terms[at].category
-        and refusal.reason == fault_at(terms, at, policy_minimum)
-        and every earlier in 0..at { fault_at(terms, earlier, policy_minimum) is none }
-    }
-  }
-
+  claim succeeds == are_faultless(terms, terms.size, policy_minimum)
+  claim if fails BadTerms(refusal) { is_first_fault(refusal, terms, policy_minimum) }
   claim if succeeds {
     is_permutation(result, terms) and are_sound(result, policy_minimum)
   }
 
   var named = Set<Category>()
-  for entry in terms {
+  for at, entry in terms {
+    invariant every i in 0..at {
+      fault_at(terms, i, policy_minimum) is none and named.has(terms[i].category)
+    }
+
+    invariant every known in named {
+      any i in 0..at { terms[i].category == known }
+    }
+
     category = entry.category
     if category.is_empty() { fail BadTerms { category, reason: :empty_category } }
     if not named.add(category) { fail BadTerms { category, reason: :named_twice } }
@@ -44,6 +45,7 @@ pub fn checked(terms: [Terms], policy_minimum: Quorum) -> List<Terms> fails BadT
     }
   }
 
+  prove terms.all_distinct(entry => entry.category)
   terms.sorted_by(entry => entry.category)
 }
 
@@ -53,6 +55,18 @@ spec fn fault_at(terms: [Terms], at: Int, policy_minimum: Int) -> TermsFault? {
   if any earlier in 0..at { terms[earlier].category == entry.category } { return :named_twice }
   if (entry.min_contributors else policy_minimum) < policy_minimum { return :minimum_below_policy }
   none
+}
+
+pub spec fn are_faultless(terms: [Terms], count: Int, policy_minimum: Int) -> Bool {
+  every at in 0..count { fault_at(terms, at, policy_minimum) is none }
+}
+
+pub spec fn is_first_fault(refusal: BadTerms, terms: [Terms], policy_minimum: Int) -> Bool {
+  any at in 0..terms.size {
+    refusal.category == terms[at].category
+      and refusal.reason == fault_at(terms, at, policy_minimum)
+      and are_faultless(terms, at, policy_minimum)
+  }
 }
 
 // They're as `checked` returns them. Restoring a pool tests this, so it only compares neighbors.
