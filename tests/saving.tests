@@ -81,6 +81,13 @@ const busy_pool_as_saved: List<Text> = [
     1c00904e5a0362465365617263684441636d651c004827ad011c004827ad0100820d62f8a3054043626f621c0034
     e23004624553616c65734441636d6501
     """,
+  """
+    86911efd25bf340fa056d2c3f51c0034e230041be651d05683a54b59618ec51b00a493d6021c00904e5a03a3084d
+    19ab1c5961447c949183a18ec5b1c91b00a493d61c0034e23004e001820d62f8a30248746f6f206c6f756443616e
+    6ee062465365617263684441636d651b00a493d61c0034e23004e001820d62f8a30348746f6f206c6f756443616e
+    6ee062465365617263684441636d651c004827ad011c004827ad01e000820d62f8a3054043626f621c0034e23004
+    624553616c65734441636d656001
+    """,
 ]
 
 fn earlier_saves() -> List<List<u8>> {
@@ -111,6 +118,21 @@ test "a pool that was saved before there were terms carries on" {
   pool = try bytes.try_decode<Pool<Text>>(saved)
   expect pool.policy == days.policy and pool.terms == []
   expect outcome(pool, [Write { who: "bob", path: acme, on: 3 }]) == ["day 5, Acme: ann bob"]
+}
+
+// The first save with terms. Legal has a minimum of 3 and a wait of 5 days, and Ann has written "a"
+// there, stating 4.
+const saved_with_terms = """
+  86911efd25bf340fa056d2c3f5e01b73a9272483a54b59618ec51c0060d71d14021c002086593ca1084d19ab1c596144
+  7c949183a18ec5b1c91c0060d71d141c0060d71d140400416143616e6ee062454c6567616c4441636d65a10359615e8d
+  8ec50362454c6567616c4441636d651c00e034956400
+  """
+
+test "a pool that was saved with terms and a writer's minimum carries on" {
+  saved = try codec.from_hex(saved_with_terms.replace("\n", ""))
+  pool = try bytes.try_decode<Pool<Text>>(saved)
+  expect outcome(pool, [Write { who: "bob", path: legal }, Write { who: "cat", path: legal }])
+    == ["day 7, Acme: bob cat", "day 9, 1 discarded"]
 }
 
 test "the save with no checksum is refused, with a damaged name or without" {
