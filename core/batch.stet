@@ -241,6 +241,8 @@ pub spec fn left_by<T: Owned + Copy>(
   reports.filter(report => not is_released(report, reports, round, rules))
 }
 
+// The rest is only for proofs.
+
 spec fn are_in_order_of_arrival<T: Owned + Copy>(
   batches: [Batch<T>],
   reports: [Report<T>],

@@ -85,6 +85,8 @@ pub spec fn group_in<T: Owned + Copy>(
   content_with(waiting, headcount(waiting))
 }
 
+// The rest is only for proofs.
+
 spec fn are_sorted_from<T: Owned + Copy>(requests: [Request], reports: [Report<T>]) -> Bool {
   (every request in requests {
     any report in reports {

@@ -10,6 +10,8 @@ pub type Rules { pub readonly policy: Policy, pub readonly terms: [Terms] }
 pub fn Rules.new(policy: Policy, terms: [Terms]) -> Rules {
   proved require are_sound(terms, policy.min_contributors)
 
+  claim result.policy == policy and identical(result.terms, terms)
+
   Rules { policy, terms }
 }
 
