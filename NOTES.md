@@ -21,8 +21,8 @@ None.
 10. In any round, my asking for more never holds back values that would be enough without mine.
 
 ## Other rules
-- All of a contributor's repeats are released, and count as one contributor. So one person can supply
-  most of a batch, and a survey that wants one answer each has to refuse the second itself.
+- All of a contributor's repeats are released, and count as one contributor. So one person can
+  supply most of a batch, and a survey that wants one answer each has to refuse the second itself.
 - A value's wait in a category is its submission's own, else the category's, else the policy's. It
   starts afresh in each category of the path, including the last.
 - Terms apply to their category alone, and are fixed for the pool's life. They're read back sorted
@@ -37,9 +37,10 @@ None.
   reached.
 - Damage to saved terms or a writer's minimum is noticed. Damage to a saved value itself isn't, so a
   changed answer is released as it reads.
-- The gap is measured between rounds, so how late a call comes in its interval doesn't count. A limit
-  of zero or less counts as two intervals, like any other that's too short.
-- A wait is rounded up to whole intervals, and a value gets a last try in the round in which it ends.
+- The gap is measured between rounds, so how late a call comes in its interval doesn't count. A
+  limit of zero or less counts as two intervals, like any other that's too short.
+- A wait is rounded up to whole intervals, and a value gets a last try in the round in which it
+  ends.
 - A value that arrives exactly at a round's time joins the round after.
 - Missed rounds aren't made up. A late call runs one round, which moves a value by one category at
   most, so a wait is a minimum, and nothing is discarded unless `release` is called.

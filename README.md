@@ -39,23 +39,65 @@ fn main() {
 | Call | What it does |
 |-|-|
 | `Pool<T>.new(policy)` | Makes an empty pool for values of your own type. |
-| `submit(value, contributor, path, now)` | Holds a value. The path goes from narrowest to broadest, and an empty one fails with `EmptyPath`. Add `wait: 168h` to replace the policy's wait for this value. |
-| `release(now, random_below)` | Runs the round that's due, if there is one, and returns a `Batch { category, released_at, values }` for each full category. It fails with `GapTooLong { last_round, due_round }` if that round is too long after the last. Add `max_gap: 200 * 24h` to replace the limit of 90 days for this call. |
+| `Pool<T>.with_terms(policy, terms)` | Makes one in which some categories have their own wait or minimum. It fails with `BadTerms { category, reason }`. `pool.terms` reads them back, sorted by category. |
+| `submit(value, contributor, path, now)` | Holds a value. The path goes from narrowest to broadest, and an empty one fails with `EmptyPath`. Add `wait: 168h` to give this value its own wait in every category, or `min_contributors: 8` to ask for more company. |
+| `release(now, random_below)` | Runs the round that's due, if there is one, and returns a `Batch { category, released_at, values }` for each category that has enough company. It fails with `GapTooLong { last_round, due_round }` if that round is too long after the last. Add `max_gap: 200 * 24h` to replace the limit of 90 days for this call. |
 | `next_round(now)` | Gives the first round after `now`. It passes over one that's already due, so call `release(now, …)` first. Calling `release` more often does no harm. |
 | `held_count()`, `discarded_count` | Count the values that are waiting, and those that never found company. |
 | `bytes.encode(pool)`, `bytes.try_decode<Pool<T>>(saved)` | Save and restore a pool, if T is `Bytes`. Restoring gives none if the save has no checksum or fails it. The checksum covers all but the values themselves. |
+
+## A quiet feedback box
+If comments are rare, a short wait discards most of them, and a long one holds them for weeks in
+teams that will never fill. So keep the policy's wait short, and give the top category a long one.
+
+```stet
+import privacy/company { Policy, Pool, Terms }
+
+const day = 24h
+
+fn main() {
+  // Teams and departments wait for 2 days, and the whole firm for 60. Legal needs 8 people.
+  policy = Policy { min_contributors: 5, wait: 2 * day, interval: day }
+  var pool = Pool<Text>.with_terms(policy, [
+    Terms { category: ["Acme"], wait: 60 * day },
+    Terms { category: ["Legal", "Acme"], min_contributors: 8 },
+  ])
+
+  // Ann only wants this published among 10 people or more, counting herself.
+  path: List<Text> = ["Search", "Engineering", "Acme"]
+  pool.submit("I feel ignored.", "ann", path, Clock.now(), min_contributors: 10)
+}
+```
+
+**A high minimum makes a discard likelier.** A writer's minimum goes with their value all the way up
+its path, and is never lowered. If that many people aren't waiting in one category at the same time,
+the value is discarded, and its writer isn't told. So warn people where you offer them the choice.
+
+- Terms name a category as a batch does, and apply to it alone. **Legal's minimum doesn't cover
+  `["Patents", "Legal", "Acme"]`,** nor a value that has moved from Legal up to Acme. Names are
+  compared exactly, so terms with a misspelled or partial name, such as `["Legal"]`, miss it too.
+- A value's wait in a category is its submission's own, else the category's, else the policy's.
+- Its *need* there is the greater of its writer's minimum and the category's, which is the policy's
+  unless terms give one.
+- Terms are fixed for the pool's life, and their order doesn't matter. `with_terms` refuses the
+  first bad entry, with the first of `:empty_category`, `:named_twice` and `:minimum_below_policy`
+  that fits.
 
 ## Rounds
 Rounds fall on the multiples of `interval`, counted from 1970 in UTC, so `24h` means midnight UTC.
 A value joins at the first round after it arrives, and its wait starts then. Each round
 
-1. releases every category that has at least `min_contributors` different contributors, and then
+1. releases, from each category, the largest group of values that has enough different contributors
+   for the need of every value in it, and then
 2. moves each remaining value whose wait has passed up by one category, where its wait starts
    again, or discards it if its path has run out. It counts there from the next round on.
 
+A value that's left out counts for nothing in that batch, and carries on as if there had been none.
+
 A batch's `category` is what's left of the path, such as `["Engineering", "Acme"]`. A round looks at
 every held value, and needs room for two more copies of it. With a million short comments, it takes
-one or two seconds and about 1 GB.
+one or two seconds and about 1 GB, even with terms for 10,000 categories or a different minimum for
+every comment.
 
 ## Wrong dates and outages
 A pool can't tell a wrong clock from a long outage. So `release` is refused if the round that's due
@@ -96,9 +138,12 @@ Don't work one out from the refusal and retry, since that would let every wrong 
 - **Mind what the values say.** They're released as written, even if one is signed, or if everyone
   in a team gave the same answer.
 
-## Saves with no checksum
-A save from before there were checksums no longer opens, damaged or not. Every save that has one
-still does. If your program has recorded its saved types, `stet check` stops at this change, and
+## Saves from earlier versions
+Every save that has a checksum still opens, and one from before there were terms has no terms. A
+save from before there were checksums doesn't open, damaged or not. An earlier version of the
+package can't open what this one saves.
+
+If your program has recorded its saved types, `stet check` stops when you update the package, and
 prints a `stet accept` command that ends in `Pool:same`. Run that one, and not one with `:lost`.
 
 ## Changing your type of value
@@ -112,15 +157,20 @@ already at a later one, they'd be upgraded again. So read that save once through
 `type OldPool = distinct Pool<T>`, as [tests/upgrading.tests](tests/upgrading.tests) does.
 
 ## What's proved
-- A batch has exactly the values that were waiting in its category, and they come from at least
-  `min_contributors` different contributors. Repeats never count twice: if two or more are required,
-  someone who writes alone is never published, whatever they submit and whatever the clock does.
-- A value is only released under a category on its path, and only after one whole wait for each
-  narrower category.
+- A batch has only values that were waiting in its category. They come from at least as many
+  different contributors as the policy, that category and each of their writers asked for. Repeats
+  never count twice: if two or more are required, someone who writes alone is never published,
+  whatever they submit and whatever the clock does.
+- Any of a category's waiting values that would be enough by themselves are released in that round.
+  So a batch is the largest group, and asking for more never holds back those who have enough.
+- A value is only released under a category on its path. It only leaves a category once its whole
+  wait there has passed, which is its own, else the category's, else the policy's.
+- Terms are refused exactly when an entry is bad, with the first such category and its first reason.
+  Otherwise the pool has just those terms, and no call changes them.
 - A pool keeps the order of its submissions, but nothing of their times except the round that
   follows each. A batch's time is `now` rounded down to the interval, no round runs twice, and
   batches come sorted by category.
-- A round releases every full category once, and what it releases leaves the pool. Any other value
+- A round releases at most one batch from a category, and those values leave the pool. Any other
   stays, unless its wait in its last category has passed. Then it's discarded, and counted.
 - A release is refused exactly when the gap is over both the limit and two intervals, and gives the
   last round and the due one. It then leaves the pool as it was, and never calls `random_below`.
@@ -128,7 +178,7 @@ already at a later one, they'd be upgraded again. So read that save once through
   round has run, no one call can put off the next by more than 90 days, or two intervals if longer.
 - Every batch, of any size, is in the order that its own draws choose, and those are numbers that
   `random_below` returned. Each order of different values comes from exactly one way to draw, so
-  fair draws favor none, whatever the order of arrival was.
+  fair draws favor none, whatever the order of arrival was, and whoever asked for more.
 - Given the same random numbers, every round releases exactly the same if the contributors have
   other names, or submit at other times in the same intervals, with the calls in the same order.
 - A pool that's saved can be restored, and is then just as it was. Whatever the bytes are, a pool
@@ -147,15 +197,16 @@ already at a later one, they'd be upgraded again. So read that save once through
 
 **Only tested**
 - That submitting in another order between two rounds changes nothing but the order inside a batch.
+- That the order of the terms changes nothing, and how long a round of a million values takes.
 - That `random_below`'s answers are used in the order that it gave them. Generated histories are
   compared with a plain model, which predicts each batch's exact order.
 - Saving values that hold a Map, and restoring what was saved by an earlier version of the package
   or of your type.
-- That damage to a saved pool is noticed. Two pools are tried with every change of one byte, and
-  each is refused, or keeps its contributors and their waits. Damage to a value itself isn't
-  noticed.
+- That damage to a saved pool is noticed. Three pools are tried with every change of one byte, and
+  each is refused, or keeps its contributors, waits, terms and minimums. Damage to a value itself
+  isn't noticed.
 
-**Checked at run time:** `min_contributors`, `wait` and `interval` have to be positive, and
+**Checked at run time:** every `min_contributors`, `wait` and `interval` has to be positive, and
 `random_below(n)` has to return a number from 0 to n - 1. Anything else panics, so check numbers
-from outside with `Quorum.of(n)` and `Period.of(duration)`, which return none instead. A
-pool that's being restored has to have a checksum, and is tested against it.
+from outside, such as a writer's minimum, with `Quorum.of(n)` and `Period.of(duration)`, which
+return none instead. A pool that's being restored has to have a checksum, and is tested against it.
