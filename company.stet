@@ -255,14 +255,8 @@ pub fn Pool.release(
   }
 
   rules = Rules(@policy, @terms)
-  prove every report in before { report.spare_time(rules) >= 0 }
   released = batching.full_batches(@held, round, rules, random_below)
 
-  proof filter_same(
-    before,
-    report => not released.includes(report, round),
-    report => not is_released(report, before, due, in_force),
-  )
   @held.retain(report => not released.includes(report, round))
   unreleased_count = @held.size
   proof aging_cuts_no_wait(@held, round, rules)

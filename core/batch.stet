@@ -33,7 +33,6 @@ pub fn full_batches<T: Owned + Copy>(
   var released = unshuffled_batches(reports, round, rules)
   spec unshuffled = released.batches
   shuffle_each(edit released.batches, random_below)
-  proof shuffling_keeps_the_output(released.batches, unshuffled, reports, round, rules)
   proof shuffles_are_of_groups(released.batches, unshuffled, reports, round, drawn())
   released
 }
@@ -83,15 +82,11 @@ fn shuffle_each<T: Owned + Copy>(edit batches: [Batch<T>], random_below: fn(Int)
 
   for at in 0..batches.size {
     invariant are_reordered(batches, old batches)
-    invariant every i in at..batches.size { identical(batches[i], (old batches)[i]) }
+
+    // The batches that are done account for every draw so far.
     invariant are_shuffles(batches[..at], old batches, drawn())
 
-    spec earlier_batches = batches[..at]
-    spec earlier_draws = drawn()
     shuffle(edit batches[at].values, random_below)
-    prove identical(batches[..at + 1][..at], earlier_batches)
-    prove identical(drawn()[..earlier_draws.size], earlier_draws)
-    prove is_shuffle(batches[at].values, (old batches)[at].values, drawn()[earlier_draws.size..])
   }
 }
 
@@ -273,21 +268,6 @@ spec fn are_shuffles<T: Owned + Copy>(
   start >= 0
     and is_shuffle(last.values, original.values, draws[start..])
     and are_shuffles(batches[..batches.size - 1], originals, draws[..start])
-}
-
-proof fn shuffling_keeps_the_output<T: Owned + Copy>(
-  batches: [Batch<T>],
-  originals: [Batch<T>],
-  reports: [Report<T>],
-  round: Moment,
-  rules: Rules,
-) {
-  require are_reordered(batches, originals), is_output(originals, reports, round, rules)
-
-  claim is_output(batches, reports, round, rules)
-
-  prove every i in 0..batches.size { is_batch_of(originals[i], reports, round, rules) }
-  prove every i in 0..batches.size { is_batch_of(batches[i], reports, round, rules) }
 }
 
 proof fn shuffles_are_of_groups<T: Owned + Copy>(

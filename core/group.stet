@@ -23,7 +23,6 @@ pub fn find_headcount<T: Owned + Copy>(reports: [Report<T>]) -> Int {
 
   // A request that isn't met yet doesn't end the search, since later ones may make up its numbers.
   var seen = Set<Str>(), largest = 0
-  prove are_sorted_from(requests, reports)
   proof headcount_at_most(reports, [])
   for at, request in requests {
     invariant has_just(seen, requests, at) and largest <= min(seen.size, headcount(reports))
@@ -112,10 +111,6 @@ spec fn has_just(seen: Set<Str>, requests: [Request], count: Int) -> Bool {
     }
 }
 
-proof fn keys_are_members(seen: Set<Str>, name: Str) {
-  claim seen.keys().has(name) == seen.has(name)
-}
-
 proof fn seen_bounds_headcount<T: Owned + Copy>(
   reports: [Report<T>],
   requests: [Request],
@@ -131,20 +126,8 @@ proof fn seen_bounds_headcount<T: Owned + Copy>(
     headcount(reports) <= seen.size
   }
 
-  prove every name in seen.keys() {
-    any i in 0..at + 1 { requests[i].contributor == name }
-  }
-
-  prove every name in seen.keys() {
-    any report in reports {
-      report.contributor == name and asked_by(report) <= requests[at].minimum
-    }
-  }
-
   headcount_at_least(reports, seen.keys())
-  prove every i in 0..at + 1 { seen.keys().has(requests[i].contributor) } by {
-    keys_are_members(seen, requests[i].contributor)
-  }
+  prove every i in 0..at + 1 { seen.keys().has(requests[i].contributor) }
 
   headcount_at_most(reports, seen.keys())
 }
@@ -174,7 +157,6 @@ pub proof fn headcount_at_least<T: Owned + Copy>(reports: [Report<T>], names: [S
   if are_content {
     counts_at_least(content_with(reports, names.size), names)
     search_finds_the_greatest(reports, reports.size, names.size)
-    unfold headcount(reports)
   }
 }
 
@@ -198,5 +180,4 @@ pub proof fn headcount_is_exact<T: Owned + Copy>(reports: [Report<T>]) {
 
   headcount_at_least(reports, contributors_of(group))
   search_finds_the_greatest(reports, reports.size, 0)
-  unfold headcount(reports)
 }

@@ -149,7 +149,6 @@ proof fn headcounts_agree<T: Owned + Copy>(
   }
 
   prove headcount(b) <= headcount(a) by {
-    headcount_is_exact(b)
     the_same_are_content(a, b, aliases, headcount(b))
     headcount_at_least(a, contributors_of(content_with(a, headcount(b))))
   }

@@ -89,7 +89,6 @@ fn Report.has_waited_in_full(self, rules: Rules) -> Bool {
   for level in 0..@level {
     invariant spare == @since.micros() - @joined.micros() - rules.waits_along(@path, level, @wait)
 
-    proof rules.waits_add_up(@path, level, @level, @wait)
     if spare < 0 { return false }
     spare -= rules.find_wait(@path[level..], @wait).micros()
   }

@@ -62,11 +62,3 @@ pub spec fn Rules.waits_along(self, path: [Text], count: Int, own_wait: Period?)
   if not (0 < count <= path.size) { return 0 }
   @waits_along(path, count - 1, own_wait) + @wait_in(path[count - 1..], own_wait).micros()
 }
-
-pub proof fn Rules.waits_add_up(self, path: [Text], fewer: Int, count: Int, own_wait: Period?) {
-  require 0 <= fewer <= count <= path.size
-
-  claim @waits_along(path, fewer, own_wait) <= @waits_along(path, count, own_wait)
-
-  if fewer < count { @waits_add_up(path, fewer, count - 1, own_wait) }
-}

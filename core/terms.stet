@@ -29,6 +29,7 @@ pub fn checked(terms: [Terms], policy_minimum: Quorum) -> List<Terms> fails BadT
 
   var named = Set<Category>()
   for at, entry in terms {
+    // Every earlier entry was good, so a refusal gives the first bad one.
     invariant every i in 0..at {
       fault_at(terms, i, policy_minimum) is none and named.has(terms[i].category)
     }
