@@ -43,7 +43,7 @@ pub type Terms = category_terms.Terms
 pub type BadTerms = category_terms.BadTerms
 pub type TermsFault = category_terms.TermsFault
 
-// A submission named no category, so its value could never be released.
+// A submission or a correction named no category, so a value could never be released.
 pub data EmptyPath {}
 
 EmptyPath is Shown {
@@ -145,6 +145,33 @@ pub fn Pool.submit(
   arrival = Report.new(value, contributor, path, wait, min_contributors, @next_round(now))
   @crc = @crc.map(earlier => checksum.add_report(earlier, arrival))
   @held.push(arrival)
+}
+
+// Gives `right_path` to each of a contributor's held values whose whole path is `wrong_path`, and
+// returns how many those are. Like `held_count`, that's for the operator alone.
+//
+// A value stays as many steps up as it was, or goes to the last category of a path that's too
+// short, and its wait there runs on. But if terms give the new categories below that step longer
+// waits than it has had, it finishes those first.
+pub fn Pool.correct_path(
+  edit self,
+  contributor: Str,
+  wrong_path: [Text],
+  right_path: [Text],
+) -> Size fails EmptyPath {
+  if right_path.is_empty() { fail EmptyPath {} }
+  matched = @held.count(report => report.matches(contributor, wrong_path))
+  if matched == 0 { return 0 }
+
+  rules = Rules(@policy, @terms)
+  for edit report in @held {
+    if report.matches(contributor, wrong_path) {
+      report = report.corrected(right_path, @last_round, rules)
+    }
+  }
+
+  @crc = checksum_of(@policy, @terms, @last_round, @discarded_count, @held)
+  matched
 }
 
 // Runs the latest round that's due, unless it has been run, and returns its batches, sorted by

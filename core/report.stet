@@ -20,7 +20,7 @@ pub type Report<T: Owned + Copy> {
   pub readonly min_contributors: Quorum?,
   // The first round that it could take part in. The exact time of its arrival is never kept.
   pub readonly joined: Moment,
-  // Where it is on its path, and the round in which its wait there began.
+  // Where it is on its path, and when its wait there began.
   pub readonly level: Size,
   pub readonly since: Moment,
 } where level < path.size
@@ -73,6 +73,27 @@ pub fn Report.aged(self, round: Moment, rules: Rules) -> Report<T>? {
   if round - @since < rules.find_wait(@path[@level..], @wait) { return self }
   if @level + 1 == @path.size { return none }
   Report { ..self, level: @level + 1, since: round }
+}
+
+pub fn Report.matches(self, contributor: Str, path: [Text]) -> Bool {
+  @contributor == contributor and @path == path
+}
+
+// Puts a report as many steps up another path, or at its end, with its wait running on. If the
+// narrower categories there have longer waits than it has had, it has to make up the difference.
+pub fn Report.corrected(self, path: [Text], last_round: Moment?, rules: Rules) -> Report<T> {
+  require not path.is_empty()
+
+  step = min(@level, path.size - 1)
+  waited_until = max(@since, last_round else @since)
+  var reached = @joined
+  for level in 0..step {
+    wait = rules.find_wait(path[level..], @wait)
+    if waited_until - reached < wait { return Report { ..self, path, level, since: reached } }
+    reached += wait
+  }
+
+  Report { ..self, path, level: step, since: max(@since, reached) }
 }
 
 // Whether each has had time for its whole wait in every category that it has left.

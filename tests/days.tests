@@ -19,6 +19,9 @@ pub data Write {
   minimum: Quorum? = none,
 }
 
+// A correction in the evening of a day, and how many values it has to match.
+pub data Correct { who: Text, wrong: List<Text>, right: List<Text>, on: Int, matches: Int = 1 }
+
 pub fn submit(edit pool: Pool<Text>, write: Write) {
   noon = Moment.epoch() + write.on * day + 12h
   pool.submit(write.says else write.who, write.who, write.path, noon, write.wait, write.minimum)
@@ -26,17 +29,28 @@ pub fn submit(edit pool: Pool<Text>, write: Write) {
 
 // Gives each batch and discard, which have to be the same if the pool is saved and restored after
 // every call.
-pub fn outcome(pool: Pool<Text>, writes: [Write]) -> List<Text> {
-  events = play(pool, writes, restarts: false)
-  expect play(pool, writes, restarts: true) == events
+pub fn outcome(pool: Pool<Text>, writes: [Write], corrections: [Correct] = []) -> List<Text> {
+  events = play(pool, writes, corrections, restarts: false)
+  expect play(pool, writes, corrections, restarts: true) == events
   events
 }
 
-fn play(take pool: Pool<Text>, writes: [Write], restarts: Bool) -> List<Text> {
+fn play(
+  take pool: Pool<Text>,
+  writes: [Write],
+  corrections: [Correct],
+  restarts: Bool,
+) -> List<Text> {
   var events = List<Text>()
   for today in 1..=40 {
     for write in writes.filter(write => write.on == today - 1) {
       submit(edit pool, write)
+      if restarts { pool = restarted(pool) }
+    }
+
+    for correction in corrections.filter(correction => correction.on == today - 1) {
+      Correct { who, wrong, right, matches, .. } = correction
+      expect pool.correct_path(who, wrong, right) == matches
       if restarts { pool = restarted(pool) }
     }
 

@@ -1,0 +1,124 @@
+// Correcting the path of someone who was listed in the wrong team.
+
+import bytes
+import company { EmptyPath, Pool, Terms }
+import ./days { Correct, Write, acme, day, legal, outcome, policy, restarted, submit }
+
+const search: List<Text> = ["Search", "Engineering", "Acme"]
+const payroll: List<Text> = ["Payroll", "Finance", "Acme"]
+const finance: List<Text> = ["Finance", "Acme"]
+
+const ann = Write { who: "ann", path: search }
+
+fn box(terms: [Terms] = []) -> Pool<Text> { Pool<Text>.with_terms(policy, terms) }
+
+fn move_ann(right: [Text], on: Int) -> Correct { Correct { who: "ann", wrong: search, right, on } }
+
+// The pool in the evening of a day.
+fn box_after(writes: [Write], last_day: Int) -> Pool<Text> {
+  var pool = box()
+  for today in 0..=last_day {
+    if today > 0 { _ = pool.release(Moment.epoch() + today * day, _ => 0) }
+    for write in writes.filter(write => write.on == today) { submit(edit pool, write) }
+  }
+
+  pool
+}
+
+test "a corrected value is released with its right team, and not until the next round" {
+  writes = [ann, Write { who: "bob", path: payroll }, Write { who: "cat", path: search, on: 2 }]
+  expect outcome(box(), writes, [move_ann(payroll, on: 2)])
+    == ["day 3, Payroll/Finance/Acme: ann bob", "day 12, 1 discarded"]
+
+  var pool = box_after(writes, last_day: 2)
+  expect pool.correct_path("ann", search, payroll) == 1
+  if each(false, true) { pool = restarted(pool) }
+  expect pool.release(Moment.epoch() + 2 * day + 20h, _ => 0) == [] and pool.held_count() == 3
+}
+
+test "a corrected value stays as many steps up, and its wait runs on" {
+  corrections = [move_ann(payroll, on: 5)]
+  expect outcome(box(), [ann, Write { who: "bob", path: finance, on: 5 }], corrections)
+    == ["day 6, Finance/Acme: ann bob"]
+  expect outcome(box(), [ann], corrections) == ["day 10, 1 discarded"]
+}
+
+test "it goes to the last category of a path that's too short" {
+  corrections = [move_ann(legal, on: 8)]
+  expect outcome(box(), [ann], corrections) == ["day 10, 1 discarded"]
+  expect outcome(box(), [ann, Write { who: "bob", path: acme, on: 8 }], corrections)
+    == ["day 9, Acme: ann bob"]
+}
+
+test "a correction takes every value on the wrong path, and isn't remembered" {
+  writes = [
+    Write { ..ann, says: "a1" },
+    Write { ..ann, says: "a2" },
+    Write { ..ann, says: "a3", path: legal },
+    Write { ..ann, says: "a4", on: 1 },
+    Write { who: "bob", says: "b", path: payroll, on: 1 },
+  ]
+  corrections = [2, 0].map(matches => Correct { ..move_ann(payroll, on: 0), matches })
+  expect outcome(box(), writes, corrections)
+    == ["day 2, Payroll/Finance/Acme: a1 a2 b", "day 7, 1 discarded", "day 11, 1 discarded"]
+}
+
+test "a corrected value keeps its writer's minimum and wait" {
+  pool = box([Terms { category: legal, min_contributors: 3 }])
+  corrections = [move_ann(legal, on: 1)]
+  writes = [
+    Write { ..ann, minimum: 4 },
+    Write { who: "bob", path: legal },
+    Write { who: "cat", path: legal },
+    Write { who: "dan", path: legal, on: 2 },
+  ]
+  expect outcome(pool, writes, corrections) == ["day 3, Legal/Acme: ann bob cat dan"]
+  expect outcome(pool, [Write { ..ann, wait: 2 * day }], corrections) == ["day 5, 1 discarded"]
+}
+
+test "a correction that matches nothing, is refused or gives the same path changes nothing" {
+  var pool = box_after([ann], last_day: 5)
+  saved = bytes.encode(pool)
+  match each(0..5) {
+    0 => expect pool.correct_path("bob", search, payroll) == 0
+    1 => expect pool.correct_path("ann", ["Engineering", "Acme"], finance) == 0
+    2 => expect pool.correct_path("ann", [], finance) == 0
+    3 => expect pool.correct_path(each("ann", "bob"), search, []) fails EmptyPath {}
+    else => expect pool.correct_path("ann", search, search) == 1
+  }
+
+  expect bytes.encode(pool) == saved
+}
+
+test "the new category's wait applies, and one that's already over leaves a last try" {
+  corrections = [move_ann(payroll, on: 5)]
+  expect outcome(box([Terms { category: finance, wait: 10 * day }]), [ann], corrections)
+    == ["day 17, 1 discarded"]
+
+  hasty = box([Terms { category: finance, wait: day }])
+  expect outcome(hasty, [ann], corrections) == ["day 9, 1 discarded"]
+  expect outcome(hasty, [ann, Write { who: "bob", path: finance, on: 5 }], corrections)
+    == ["day 6, Finance/Acme: ann bob"]
+}
+
+test "a correction doesn't cut short a longer wait in a narrower category" {
+  pool = box([Terms { category: payroll, wait: 10 * day }])
+  corrections = [move_ann(payroll, on: 5)]
+  bob = Write { who: "bob", path: finance, on: 5, wait: 10 * day }
+  expect outcome(pool, [ann, bob], corrections) == ["day 12, Finance/Acme: ann bob"]
+  expect outcome(pool, [ann, Write { ..bob, path: payroll }], corrections)
+    == ["day 6, Payroll/Finance/Acme: ann bob"]
+  expect outcome(pool, [ann], corrections) == ["day 17, 1 discarded"]
+
+  // Her own wait replaces Payroll's, so there's nothing to make up.
+  expect outcome(pool, [Write { ..ann, wait: 3 * day }, bob], corrections)
+    == ["day 6, Finance/Acme: ann bob"]
+}
+
+test "a value that has had time for the longer wait keeps its step, and no day counts twice" {
+  pool = box([Terms { category: payroll, wait: 4 * day }])
+  corrections = [move_ann(payroll, on: 5)]
+  expect outcome(pool, [ann, Write { who: "bob", path: finance, on: 5 }], corrections)
+    == ["day 6, Finance/Acme: ann bob"]
+  expect outcome(pool, [ann], corrections) == ["day 11, 1 discarded"]
+}
