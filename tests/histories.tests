@@ -22,8 +22,12 @@ pub data Submission {
   own_minimum: Quorum?,
 }
 
-// A position in `submissions`, a time to release and any limit, or saving and restoring the pool.
-pub type Step = submit(Int) | release(Int, Int?) | restart
+// It's for whoever made the submission at `writer_of`.
+pub data Correction { writer_of: Int, wrong: List<Text>, right: List<Text> }
+
+// A position in `submissions`, a correction, a time to release and any limit, or saving and
+// restoring the pool.
+pub type Step = submit(Int) | correct(Correction) | release(Int, Int?) | restart
 
 pub data History {
   needed: Int,
@@ -42,6 +46,8 @@ pub data Call {
   time: Int,
   max_gap: Int?,
   submitted_count: Int,
+  // What each correction so far has returned.
+  match_counts: List<Int>,
   draws: List<Draw>,
   batches: List<Batch<Int>>,
   refusal: GapTooLong?,
@@ -78,7 +84,30 @@ pub fn History.new(seed: Int) -> History {
   }
 
   terms = if rng.chance(0.7) { random_terms(needed, edit rng) } else { [] }
+  if rng.chance(0.5) { steps = with_corrections(steps, submissions, edit rng) }
   History { needed, interval, wait, terms, shuffle_seed: rng.next(), submissions, steps }
+}
+
+// Most name the path of a recent submission, which is likely to be held still. The rest name any
+// path, and so may miss, or correct a value for a second time.
+fn with_corrections(steps: [Step], submissions: [Submission], edit rng: random.Rng) -> List<Step> {
+  var mixed = List<Step>(), submitted_count = 0
+  for step in steps {
+    mixed.push(step)
+    if step is :submit(_) { submitted_count += 1 }
+    while submitted_count > 0 and rng.chance(0.4) {
+      writer_of = rng.between(max(submitted_count - 10, 0), submitted_count - 1)
+      wrong = if rng.chance(0.6) {
+        submissions[writer_of].path
+      } else {
+        paths[rng.below(paths.size)]
+      }
+
+      mixed.push(:correct(Correction { writer_of, wrong, right: paths[rng.below(paths.size)] }))
+    }
+  }
+
+  mixed
 }
 
 fn random_terms(needed: Int, edit rng: random.Rng) -> List<Terms> {
@@ -118,6 +147,7 @@ pub fn History.play(self) -> List<Call> {
   }
 
   var rng = random.new(@shuffle_seed), calls = List<Call>(), submitted_count = 0
+  var match_counts = List<Int>()
   for step in @steps {
     match step {
       :submit(id) => {
@@ -132,6 +162,9 @@ pub fn History.play(self) -> List<Call> {
         )
         submitted_count += 1
       }
+      :correct(Correction { writer_of, wrong, right }) => {
+        match_counts.push(pool.correct_path(@submissions[writer_of].contributor, wrong, right))
+      }
       :release(time, max_gap) => {
         var draws = List<Draw>(), refusal: GapTooLong? = none
         batches = release_noting_draws(edit pool, time, max_gap, edit rng, edit draws) catch e {
@@ -144,6 +177,7 @@ pub fn History.play(self) -> List<Call> {
           time,
           max_gap,
           submitted_count,
+          match_counts,
           draws,
           batches,
           refusal,
@@ -159,6 +193,13 @@ pub fn History.play(self) -> List<Call> {
   }
 
   calls
+}
+
+// Each call to `release`, with the steps that came between the last one and it.
+pub fn History.play_with_steps(self) -> List<(List<Step>, Call)> {
+  runs = @steps.split_where(step => step is :release(_, _)).list()
+  calls = @play()
+  List.filled_by(calls.size, index => (copy runs[index], calls[index]))
 }
 
 fn release_noting_draws(
@@ -188,7 +229,8 @@ test "the histories have refusals, both with a limit and with none" {
 test "the histories reach every level of a path, and discards" {
   var moves = Set<Int>(), has_discards = false
   for seed in 0..20 {
-    history = History(seed)
+    var history = History(seed)
+    history.steps.retain(step => step is not :correct(_))  // Moves are measured on submitted paths.
     calls = history.play()
     if calls.any(call => call.discarded > 0) { has_discards = true }
     for batch in calls.flat_map(call => call.batches) {
@@ -199,4 +241,11 @@ test "the histories reach every level of a path, and discards" {
   }
 
   expect moves == Set.of([0, 1, 2]) and has_discards
+}
+
+test "the histories have corrections that match no value, one and two" {
+  counts = List
+    .filled_by(20, seed => History(seed).play())
+    .flat_map(calls => calls[calls.size - 1].match_counts)
+  expect counts.has(0) and counts.has(1) and counts.has(2)
 }

@@ -1,13 +1,22 @@
 // Checks generated histories against the spec's promises, and against a plain model.
 
 import company { Batch, GapTooLong }
-import ./histories { Draw, History, Submission, at, day }
+import ./histories { Correction, Draw, History, Submission, at, day }
 
 // These are the spec's promises, judged from what went in and what came out, with no model.
 test "no history exposes anyone" (seed: Int) {
   history = History(seed)
-  var released = Set<Int>()
-  for call in history.play() {
+  var released = Set<Int>(), corrected = List<Submission>()
+  for (steps, call) in history.play_with_steps() {
+    for step in steps {
+      if step is :submit(id) { corrected.push(history.submissions[id]) }
+      :correct(Correction { writer_of, wrong, right }) = step else continue
+      writer = history.submissions[writer_of].contributor
+      for edit source in corrected {
+        if source.contributor == writer and source.path == wrong { source.path = right }
+      }
+    }
+
     for batch in call.batches {
       sources = batch.values.map(id => history.submissions[id])
       people = Set.of(sources.map(source => source.contributor)).size
@@ -15,7 +24,7 @@ test "no history exposes anyone" (seed: Int) {
       expect batch.released_at.micros() % (history.interval * 60_000_000) == 0
       expect batch.released_at <= at(call.time)
       for id in batch.values {
-        source = history.submissions[id]
+        source = corrected[id]
         moves = source.path.size - batch.category.size
         expect source.path[moves..] == batch.category
         expect people >= history.need_of(id, batch.category)
@@ -31,20 +40,33 @@ test "no history exposes anyone" (seed: Int) {
 
 const never_run = -1_000_000
 
-data Waiter { id: Int, contributor: Text, path: List<Text>, from: Int, until: Int }
+// `passed` is the part of its path that it has left, and `path` is the rest.
+data Waiter {
+  id: Int,
+  contributor: Text,
+  passed: List<Text> = [],
+  path: List<Text>,
+  from: Int,
+  until: Int,
+}
 
 test "the pool agrees with a plain model" (seed: Int) {
   history = History(seed)
-  var waiters = List<Waiter>(), admitted = 0, last_round = never_run
-  for call in history.play() {
-    for id in admitted..call.submitted_count {
+  var waiters = List<Waiter>(), match_counts = List<Int>(), last_round = never_run
+  for (steps, call) in history.play_with_steps() {
+    for step in steps {
+      if step is :correct(correction) {
+        match_counts.push(model_correction(edit waiters, history, correction, last_round))
+      }
+
+      :submit(id) = step else continue
       Submission { contributor, path, arrived, .. } = history.submissions[id]
       var from = max(arrived, last_round) + 1
       while from % history.interval != 0 { from += 1 }
       waiters.push(Waiter { id, contributor, path, from, until: from + history.wait_of(id, path) })
     }
 
-    admitted = call.submitted_count
+    expect call.match_counts == match_counts
     var round = call.time
     while round % history.interval != 0 { round -= 1 }
     limit = max(call.max_gap else (90 * day), 2 * history.interval)
@@ -66,6 +88,37 @@ test "the pool agrees with a plain model" (seed: Int) {
   }
 }
 
+// Starts each value again on the right path, and walks it up as far as it was, if it has had time.
+fn model_correction(
+  edit waiters: List<Waiter>,
+  history: History,
+  correction: Correction,
+  last_round: Int,
+) -> Int {
+  writer = history.submissions[correction.writer_of].contributor
+  var count = 0
+  for edit waiter in waiters {
+    if waiter.contributor != writer or waiter.passed + waiter.path != correction.wrong { continue }
+    count += 1
+    steps_up = min(waiter.passed.size, correction.right.size - 1)
+    began = waiter.until - history.wait_of(waiter.id, waiter.path)
+
+    waiter.passed = []
+    waiter.path = correction.right
+    waiter.until = waiter.from + history.wait_of(waiter.id, waiter.path)
+    while waiter.passed.size < steps_up and waiter.until <= last_round {
+      waiter.passed.push(waiter.path.remove(0))
+      waiter.until += history.wait_of(waiter.id, waiter.path)
+    }
+
+    if waiter.passed.size == steps_up {
+      waiter.until = max(waiter.until, began + history.wait_of(waiter.id, waiter.path))
+    }
+  }
+
+  count
+}
+
 fn model_round(edit waiters: List<Waiter>, history: History, round: Int) -> List<Batch<Int>> {
   var batches = List<Batch<Int>>()
   for category in Set.of(waiters.map(waiter => waiter.path)).keys().sorted() {
@@ -78,7 +131,7 @@ fn model_round(edit waiters: List<Waiter>, history: History, round: Int) -> List
 
   for edit waiter in waiters {
     if waiter.until > round { continue }
-    waiter.path.remove(0)
+    waiter.passed.push(waiter.path.remove(0))
     waiter.until = round + history.wait_of(waiter.id, waiter.path)
   }
 

@@ -24,11 +24,11 @@ fn move_arrivals_within_intervals(edit history: History, edit rng: random.Rng) {
   }
 }
 
-// Shuffles the submissions that come between each two calls to `release`.
+// Shuffles the submissions that come between each two releases or corrections.
 fn reorder_submissions(edit history: History, edit rng: random.Rng) {
   var start = 0
   for end in 0..history.steps.size {
-    if history.steps[end] is :release(_, _) {
+    if history.steps[end] is :release(_, _) | :correct(_) {
       rng.shuffle(edit history.steps[start..end])
       start = end + 1
     }
