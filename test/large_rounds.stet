@@ -61,8 +61,24 @@ fn with_a_minimum_for_every_value(least: Quorum, expected_count: Int) {
   check_round("every minimum from {least} up", edit pool, 1, expected_count)
 }
 
+// Ann wrote them all, and they've moved up to Engineering.
+fn with_every_value_corrected() {
+  var pool = Pool<Text>.new(policy)
+  for id in 0..value_count { pool.submit("comment {id}", "ann", team(0), Moment.epoch()) }
+  check_round("one writer's values move up", edit pool, 4, 0)
+
+  start = Clock.monotonic()
+  count = pool.correct_path("ann", team(0), ["Payroll", "Finance", "Acme"])
+  check_time("they're all corrected", start)
+  if count != value_count { panic("a correction matched the wrong number of values") }
+
+  pool.submit("comment", "bob", ["Finance", "Acme"], Moment.epoch())
+  check_round("they're released on the right path", edit pool, 5, value_count + 1)
+}
+
 fn main() {
   with_terms_for_every_team()
   with_a_minimum_for_every_value(1, expected_count: value_count)
   with_a_minimum_for_every_value(2, expected_count: 0)
+  with_every_value_corrected()
 }
