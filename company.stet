@@ -11,7 +11,8 @@ import ./core/batch as batching {
 import ./core/checksum
 import ./core/group { group_in }
 import ./core/report {
-  Report, aging_cuts_no_wait, all_aged, contributor_count, have_waited_in_full, repeats_count_once,
+  Report, aging_cuts_no_wait, all_aged, contributor_count, have_waited_in_full, is_corrected,
+  repeats_count_once,
 }
 import ./core/rules { Rules }
 import ./core/shuffle { drawn }
@@ -159,6 +160,25 @@ pub fn Pool.correct_path(
   wrong_path: [Text],
   right_path: [Text],
 ) -> Size fails EmptyPath {
+  spec before = old @held
+
+  claim fails == right_path.is_empty()
+  claim if fails or result == 0 { identical(self, old self) }
+  claim if succeeds {
+    result
+      == before.count(report => report.contributor == contributor and report.path == wrong_path)
+  }
+
+  // Each value keeps its position in the pool, and only those that match are changed.
+  claim identical(self, Pool { ..old self, held: @held, crc: @crc }) and @held.size == before.size
+  claim fails or every at, report in before {
+    if report.contributor == contributor and report.path == wrong_path {
+      is_corrected(@held[at], report, right_path, @last_round, @rules())
+    } else {
+      identical(@held[at], report)
+    }
+  }
+
   if right_path.is_empty() { fail EmptyPath {} }
   matched = @held.count(report => report.matches(contributor, wrong_path))
   if matched == 0 { return 0 }

@@ -84,10 +84,16 @@ pub fn Report.matches(self, contributor: Str, path: [Text]) -> Bool {
 pub fn Report.corrected(self, path: [Text], last_round: Moment?, rules: Rules) -> Report<T> {
   require not path.is_empty()
 
+  claim is_corrected(result, self, path, last_round, rules)
+  claim result.spare_time(rules) >= 0
+
   step = min(@level, path.size - 1)
   waited_until = max(@since, last_round else @since)
   var reached = @joined
   for level in 0..step {
+    invariant reached.micros() == @earliest_at(level, path, rules)
+    invariant level == 0 or reached <= waited_until
+
     wait = rules.find_wait(path[level..], @wait)
     if waited_until - reached < wait { return Report { ..self, path, level, since: reached } }
     reached += wait
@@ -122,6 +128,36 @@ fn Report.has_waited_in_full(self, rules: Rules) -> Bool {
 // How much longer it took to reach its category than its waits in the narrower ones add up to.
 pub spec fn Report.spare_time(self, rules: Rules) -> Int {
   @since.micros() - @joined.micros() - rules.waits_along(@path, @level, @wait)
+}
+
+// When it would reach a step of a path if it waited no longer than it had to, in microseconds.
+pub spec fn Report.earliest_at(self, step: Int, path: [Text], rules: Rules) -> Int {
+  @joined.micros() + rules.waits_along(path, step, @wait)
+}
+
+// It has the new path, and is as near to its old step as the time that it has waited allows.
+pub spec fn is_corrected<T: Owned + Copy>(
+  after: Report<T>,
+  before: Report<T>,
+  path: [Text],
+  last_round: Moment?,
+  rules: Rules,
+) -> Bool {
+  step = min(before.level, path.size - 1)
+  latest = max(before.since, last_round else before.since).micros()
+  earliest = before.earliest_at(after.level, path, rules)
+  identical(
+    (after.value, after.contributor, after.wait, after.min_contributors, after.joined),
+    (before.value, before.contributor, before.wait, before.min_contributors, before.joined),
+  )
+    and after.path == path
+    and after.level <= step
+    and (after.level == 0 or earliest <= latest)
+    and if after.level == step {
+      after.since.micros() == max(before.since.micros(), earliest)
+    } else {
+      after.since.micros() == earliest and before.earliest_at(after.level + 1, path, rules) > latest
+    }
 }
 
 // Only a contributor's first report counts.
