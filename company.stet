@@ -163,7 +163,7 @@ pub fn Pool.correct_path(
   spec before = old @held
 
   claim fails == right_path.is_empty()
-  claim if fails or result == 0 { identical(self, old self) }
+  claim if fails or result == 0 or wrong_path == right_path { identical(self, old self) }
   claim if succeeds {
     result
       == before.count(report => report.contributor == contributor and report.path == wrong_path)
@@ -185,9 +185,7 @@ pub fn Pool.correct_path(
 
   rules = Rules(@policy, @terms)
   for edit report in @held {
-    if report.matches(contributor, wrong_path) {
-      report = report.corrected(right_path, @last_round, rules)
-    }
+    if report.matches(contributor, wrong_path) { report.correct(right_path, @last_round, rules) }
   }
 
   @crc = checksum_of(@policy, @terms, @last_round, @discarded_count, @held)

@@ -52,8 +52,11 @@ pub port Dice {
   roll(sides: Int) -> Int
 }
 
+pub data Correction { contributor: Text, wrong: List<Text>, right: List<Text> }
+
 pub type Call<T: Owned + Copy> =
   | submit(T, List<Text>, Moment, Period?, Quorum?)
+  | correct(Correction)
   | release(Moment, Duration)
 
 // Someone who writes alone is never published, whatever they submit and whatever the clock does.
@@ -75,6 +78,9 @@ fn write_alone<T: Owned + Copy>(empty: Pool<T>, author: Text, calls: [Call<T>]) 
       ) catch _ {
         continue
       }
+      :correct(Correction { contributor, wrong, right }) => {
+        _ = pool.correct_path(contributor, wrong, right) catch _ { continue }
+      }
       :release(now, max_gap) => {
         proof pool.one_author_counts_once(author)
         published.append(pool.release(now, sides => Dice.roll(sides), max_gap) catch _ { continue })
@@ -83,6 +89,41 @@ fn write_alone<T: Owned + Copy>(empty: Pool<T>, author: Text, calls: [Call<T>]) 
   }
 
   published
+}
+
+spec fn is_on(category: [Text], path: [Text]) -> Bool {
+  category.size <= path.size and path[path.size - category.size..] == category
+}
+
+// After a correction, no round finds its writer in a category that was only on the wrong path. A
+// batch has only values that its round found in its category, so none of theirs is released there.
+fn wrong_path_is_left_for_good<T: Owned + Copy>(
+  edit pool: Pool<T>,
+  correction: Correction,
+  category: [Text],
+  releases: [(Moment, Duration)],
+) {
+  proved require not is_on(category, correction.right)
+  proved require every report in pool.reports() {
+    if report.contributor == correction.contributor and is_on(category, report.path) {
+      report.path == correction.wrong
+    }
+  }
+
+  claim correction.right.is_empty() or every round: Moment {
+    every report in waiting_in(pool.reports(), category, round) {
+      report.contributor != correction.contributor
+    }
+  }
+
+  _ = pool.correct_path(correction.contributor, correction.wrong, correction.right)
+  for (now, max_gap) in releases {
+    invariant every report in pool.reports() {
+      report.contributor != correction.contributor or not is_on(category, report.path)
+    }
+
+    _ = pool.release(now, sides => Dice.roll(sides), max_gap) catch _ { continue }
+  }
 }
 
 // A submission, and the other time in the same interval at which it might have come.
@@ -96,7 +137,7 @@ data Arrival<T: Owned + Copy> {
   other_time: Moment,
 }
 
-type Event<T: Owned + Copy> = submit(Arrival<T>) | release(Moment, Duration)
+type Event<T: Owned + Copy> = submit(Arrival<T>) | correct(Correction) | release(Moment, Duration)
 
 spec fn Arrival.stays_in_interval(self, interval: Period) -> Bool {
   @time.micros().floor_div(interval.micros()) == @other_time.micros().floor_div(interval.micros())
@@ -130,6 +171,10 @@ fn play_twice<T: Owned + Copy>(
     }
   }
 
+  proved require every event in events {
+    if event is :correct(correction) { aliases.has(correction.contributor) }
+  }
+
   claim differ_only_in_names(result.0, result.1, aliases)
 
   var a = empty, b = empty
@@ -139,6 +184,7 @@ fn play_twice<T: Owned + Copy>(
 
     match event {
       :submit(arrival) => submit_to_both(edit a, edit b, aliases, arrival)
+      :correct(correction) => correct_both(edit a, edit b, aliases, correction)
       :release(now, max_gap) => _ = release_both(edit a, edit b, aliases, now, max_gap)
     }
   }
@@ -163,6 +209,39 @@ fn submit_to_both<T: Owned + Copy>(
   prove a.next_round(time) == b.next_round(other_time)
   a.submit(value, contributor, path, time, wait, minimum) catch _ {}
   b.submit(value, aliases[contributor], path, other_time, wait, minimum) catch _ {}
+}
+
+fn correct_both<T: Owned + Copy>(
+  edit a: Pool<T>,
+  edit b: Pool<T>,
+  aliases: Map<Text, Text>,
+  correction: Correction,
+) {
+  proved require is_renaming(aliases), differ_only_in_names(a, b, aliases)
+  proved require aliases.has(correction.contributor)
+
+  claim differ_only_in_names(a, b, aliases) and a.policy == old a.policy
+
+  Correction { contributor, wrong, right } = correction
+  spec in_a = a.reports()
+  spec in_b = b.reports()
+
+  _ = a.correct_path(contributor, wrong, right) catch _ { 0 }
+  _ = b.correct_path(aliases[contributor], wrong, right) catch _ { return }
+
+  prove every i in 0..in_a.size { likeness.is_like(a.reports()[i], b.reports()[i], aliases) } by {
+    prove (in_a[i].contributor == contributor) == (in_b[i].contributor == aliases[contributor])
+    if in_a[i].contributor == contributor and in_a[i].path == wrong {
+      likeness.they_are_corrected_alike(
+        (in_a[i], in_b[i]),
+        (a.reports()[i], b.reports()[i]),
+        aliases,
+        right,
+        a.latest_round(),
+        a.rules(),
+      )
+    }
+  }
 }
 
 // Given the same numbers, the two pools release the same batches, in the same order.
@@ -281,6 +360,12 @@ fn submission_never_panics<T: Owned + Copy>(edit pool: Pool<T>, arrival: Arrival
   pool.submit(value, contributor, path, time, wait, minimum) catch _ {}
 }
 
+fn correction_never_panics<T: Owned + Copy>(edit pool: Pool<T>, correction: Correction) {
+  claim never panics
+
+  _ = pool.correct_path(correction.contributor, correction.wrong, correction.right)
+}
+
 // Any pool that's saved can be restored, and is then just as it was.
 fn save_and_restore<T: Owned + Copy + Bytes<bytes.Anywhere>>(pool: Pool<T>) -> Pool<T>? {
   claim result is some(restored) and identical(restored, pool)
@@ -338,6 +423,11 @@ fn prove_for<T: Owned + Copy>(policy: Policy, arrivals: [Arrival<T>]) {
     _ = submit_at_either_time(pool, arrival)
     submission_never_panics(edit pool, arrival)
   }
+
+  correction = Correction { contributor: "", wrong: [], right: [""] }
+  var empty = Pool<T>.new(policy)
+  wrong_path_is_left_for_good(edit empty, correction, ["Acme"], [])
+  correction_never_panics(edit pool, correction)
 
   uses_the_supplied_numbers(edit pool, Moment.epoch(), 0s)
   refusal_leaves_no_trace(edit pool, Moment.epoch(), 0s)

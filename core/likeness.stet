@@ -1,12 +1,12 @@
-// Lemmas about two lists of reports that differ only in their contributors' names: a round does the
-// same to both. None of this is ever run.
+// Lemmas about two lists of reports that differ only in their contributors' names: a round or a
+// correction does the same to both. None of this is ever run.
 
 import ./batch { Batch, are_shuffled, is_output, is_released, left_by }
 import ./counting { contributors_of }
 import ./group {
   asked_by, content_with, group_in, headcount, headcount_at_least, headcount_is_exact,
 }
-import ./report { Report, all_aged, contributor_count, waiting_in }
+import ./report { Report, all_aged, contributor_count, is_corrected, waiting_in }
 import ./rules { Rules }
 import ./shuffle { Draw }
 
@@ -17,7 +17,7 @@ pub spec fn is_renaming(aliases: Map<Text, Text>) -> Bool {
   }
 }
 
-spec fn is_like<T: Owned + Copy>(a: Report<T>, b: Report<T>, aliases: Map<Text, Text>) -> Bool {
+pub spec fn is_like<T: Owned + Copy>(a: Report<T>, b: Report<T>, aliases: Map<Text, Text>) -> Bool {
   aliases.get(a.contributor) == b.contributor
     and identical(a.value, b.value)
     and a.path == b.path
@@ -81,6 +81,21 @@ pub proof fn they_age_alike<T: Owned + Copy>(
   if not a.is_empty() {
     they_age_alike(a[..a.size - 1], b[..b.size - 1], aliases, round, rules)
   }
+}
+
+pub proof fn they_are_corrected_alike<T: Owned + Copy>(
+  before: (Report<T>, Report<T>),
+  after: (Report<T>, Report<T>),
+  aliases: Map<Text, Text>,
+  path: [Text],
+  last_round: Moment?,
+  rules: Rules,
+) {
+  require is_like(before.0, before.1, aliases)
+  require is_corrected(after.0, before.0, path, last_round, rules)
+  require is_corrected(after.1, before.1, path, last_round, rules)
+
+  claim is_like(after.0, after.1, aliases)
 }
 
 proof fn the_same_are_waiting<T: Owned + Copy>(

@@ -81,25 +81,28 @@ pub fn Report.matches(self, contributor: Str, path: [Text]) -> Bool {
 
 // Puts a report as many steps up another path, or at its end, with its wait running on. If the
 // narrower categories there have longer waits than it has had, it has to make up the difference.
-pub fn Report.corrected(self, path: [Text], last_round: Moment?, rules: Rules) -> Report<T> {
+pub fn Report.correct(edit self, path: [Text], last_round: Moment?, rules: Rules) {
   require not path.is_empty()
 
-  claim is_corrected(result, self, path, last_round, rules)
-  claim result.spare_time(rules) >= 0
+  claim is_corrected(self, old self, path, last_round, rules)
+  claim @spare_time(rules) >= 0
+  claim if path == old @path and (old self).spare_time(rules) >= 0 { identical(self, old self) }
 
   step = min(@level, path.size - 1)
   waited_until = max(@since, last_round else @since)
-  var reached = @joined
-  for level in 0..step {
+  var level = 0, reached = @joined
+  while level < step {
     invariant reached.micros() == @earliest_at(level, path, rules)
     invariant level == 0 or reached <= waited_until
 
     wait = rules.find_wait(path[level..], @wait)
-    if waited_until - reached < wait { return Report { ..self, path, level, since: reached } }
+    if waited_until - reached < wait { break }
     reached += wait
+    level += 1
   }
 
-  Report { ..self, path, level: step, since: max(@since, reached) }
+  since = if level == step { max(@since, reached) } else { reached }
+  self = Report { ..self, path, level, since }
 }
 
 // Whether each has had time for its whole wait in every category that it has left.
