@@ -41,6 +41,7 @@ fn main() {
 | `Pool<T>.new(policy)` | Makes an empty pool for values of your own type. |
 | `Pool<T>.with_terms(policy, terms)` | Makes one in which some categories have their own wait or minimum. It fails with `BadTerms { category, reason }`. `pool.terms` reads them back, sorted by category. |
 | `submit(value, contributor, path, now)` | Holds a value. The path goes from narrowest to broadest, and an empty one fails with `EmptyPath`. Add `wait: 168h` to give this value its own wait in every category, or `min_contributors: 8` to ask for more company. |
+| `correct_path(contributor, wrong_path, right_path)` | Gives the right path to each of that contributor's held values whose whole path is exactly the wrong one, and returns how many matched. An empty right path fails with `EmptyPath`. |
 | `release(now, random_below)` | Runs the round that's due, if there is one, and returns a `Batch { category, released_at, values }` for each category that has enough company. It fails with `GapTooLong { last_round, due_round }` if that round is too long after the last. Add `max_gap: 200 * 24h` to replace the limit of 90 days for this call. |
 | `next_round(now)` | Gives the first round after `now`. It passes over one that's already due, so call `release(now, …)` first. Calling `release` more often does no harm. |
 | `held_count()`, `discarded_count` | Count the values that are waiting, and those that never found company. |
@@ -99,6 +100,22 @@ every held value, and needs room for two more copies of it. With a million short
 one or two seconds and about 1 GB, even with terms for 10,000 categories or a different minimum for
 every comment.
 
+## Someone who was listed in the wrong team
+```stet
+matched = pool.correct_path("ann", ["Search", "Engineering", "Acme"], ["Payroll", "Finance", "Acme"])
+```
+
+Give the whole wrong path, however far up it the values have moved. The call releases and discards
+nothing, and the pool doesn't remember it, so mend your staff list too. It looks at every held
+value, and takes under half a second for a million.
+
+- Time waited on the wrong path counts as waited on the right one. A value stays as many steps up as
+  it was, or goes to the last category of a path that's too short, and its wait there runs on.
+- It keeps its writer's own wait and minimum, and gets the terms of its new categories.
+- **A correction never cuts a wait short.** If terms give the new categories below that step longer
+  waits than the value took to get there, it makes up the difference first. So if Payroll's wait is
+  10 days, a value that has waited for 4 goes back down to Payroll for the other 6.
+
 ## Wrong dates and outages
 A pool can't tell a wrong clock from a long outage. So `release` is refused if the round that's due
 is more than **90 days** after the last one that was run. That limit, or one that you pass, counts
@@ -127,7 +144,8 @@ Don't work one out from the refusal and retry, since that would let every wrong 
 - **Pass the real time.** A pool has no clock, and only refuses a `release` that's dated far ahead.
 - **Supply unpredictable randomness.** Anyone who knows a seed can undo the shuffle, and learn the
   order of arrival.
-- **Publish only batches.** A saved pool says who wrote what, and the two counts show when.
+- **Publish only batches.** A saved pool says who wrote what, and the two counts show when. What
+  `correct_path` returns shows whether someone wrote, so that's for the operator alone too.
 - **Save the pool before you publish a round.** Otherwise a crash brings those values back, and
   anyone who compares the two batches can pick out a value that was added in between. Save the
   batches with it, so that they aren't lost.
@@ -160,11 +178,16 @@ already at a later one, they'd be upgraded again. So read that save once through
 - A batch has only values that were waiting in its category. They come from at least as many
   different contributors as the policy, that category and each of their writers asked for. Repeats
   never count twice: if two or more are required, someone who writes alone is never published,
-  whatever they submit and whatever the clock does.
+  whatever they submit, whatever is corrected and whatever the clock does.
 - Any of a category's waiting values that would be enough by themselves are released in that round.
   So a batch is the largest group, and asking for more never holds back those who have enough.
 - A value is only released under a category on its path. It only leaves a category once its whole
-  wait there has passed, which is its own, else the category's, else the policy's.
+  wait there has passed, which is its own, else the category's, else the policy's. After a
+  correction, that path is the right one, and time waited on the wrong one counts toward its waits.
+- A correction counts and changes just the values that match, as described above, and loses and
+  repeats none. It's refused exactly when the right path is empty. Then it changes nothing, nor if
+  nothing matches or the two paths are the same. However many rounds follow, none finds a corrected
+  value in a category that was only on the wrong path.
 - Terms are refused exactly when an entry is bad, with the first such category and its first reason.
   Otherwise the pool has just those terms, and no call changes them.
 - A pool keeps the order of its submissions, but nothing of their times except the round that
@@ -183,8 +206,8 @@ already at a later one, they'd be upgraded again. So read that save once through
   other names, or submit at other times in the same intervals, with the calls in the same order.
 - A pool that's saved can be restored, and is then just as it was. Whatever the bytes are, a pool
   is only restored from them if it has a checksum and passes it.
-- `submit` never panics. Nor does `release`, if `random_below` answers in range, and the pool holds
-  and has discarded no more than 2^56 values in all.
+- `submit` and `correct_path` never panic. Nor does `release`, if `random_below` answers in range,
+  and the pool holds and has discarded no more than 2^56 values in all.
 
 **Where the proofs stop**
 - They hold whatever `random_below` answers, as long as it doesn't run another pool's round. They
@@ -196,8 +219,10 @@ already at a later one, they'd be upgraded again. So read that save once through
   `claim if succeeds { every batch in result { batch.released_at <= now } }`.
 
 **Only tested**
-- That submitting in another order between two rounds changes nothing but the order inside a batch.
-- That the order of the terms changes nothing, and how long a round of a million values takes.
+- That submitting in another order between two rounds, with no correction in between, changes
+  nothing but the order inside a batch.
+- That the order of the terms changes nothing, and how long a round or a correction of a million
+  values takes.
 - That `random_below`'s answers are used in the order that it gave them. Generated histories are
   compared with a plain model, which predicts each batch's exact order.
 - Saving values that hold a Map, and restoring what was saved by an earlier version of the package
