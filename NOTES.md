@@ -4,8 +4,8 @@
 **May a correction cut short a longer wait on the right path?** Say that Payroll's terms give it 10
 days, and Ann's value left Search after 3. The ticket on corrections keeps it one step up, in
 Finance, where it could be released at once. Rule 3 and SPEC.md forbid that until the 10 days have
-passed, and the ticket doesn't lift them. So the rule is kept, and hers spends the rest of those days
-in Payroll. If it should stay in Finance, rules 3 and 6 need an exception.
+passed, and the ticket doesn't lift them. So the rule is kept, and hers spends the rest of those
+days in Payroll. If it should stay in Finance, rules 3 and 6 need an exception.
 
 ## Rules that must always hold
 1. My value is never released among fewer different people than I asked for, or than its category
@@ -23,8 +23,8 @@ in Payroll. If it should stay in Finance, rules 3 and 6 need an exception.
 8. A save is only restored if it has a checksum and passes it.
 9. A refused release leaves everything as if it had never been called.
 10. In any round, my asking for more never holds back values that would be enough without mine.
-11. Once it's corrected, my value is never released under a category that was only on the wrong path.
-    For rules 3 and 6, my path is then the right one, and time waited on the wrong one counts.
+11. Once it's corrected, my value is never released under a category that was only on the wrong
+    path. For rules 3 and 6, my path is then the right one, and time waited on the wrong one counts.
 12. A correction never loses or repeats a value, and never changes anyone else's.
 
 ## Other rules
@@ -42,10 +42,10 @@ in Payroll. If it should stay in Finance, rules 3 and 6 need an exception.
   is accepted, and lowers nothing.
 - A value counts only in the category that it's in now, and not in one that it has left or hasn't
   reached.
-- A corrected value keeps its step, or the right path's last, and the start of its wait there, unless
-  the new waits below that step add up to more than it took to get there. Then its time from joining
-  to the last round is spent on those waits in order, unrounded, and it carries on from where that
-  runs out: in a narrower category, or at the same step with a later start.
+- A corrected value keeps its step, or the right path's last, and the start of its wait there,
+  unless the new waits below that step add up to more than it took to get there. Then its time from
+  joining to the last round is spent on those waits in order, unrounded, and it carries on from
+  where that runs out: in a narrower category, or at the same step with a later start.
 - A corrected value whose wait in its new category is already over still gets one round there.
 - Damage to saved terms or a writer's minimum is noticed. Damage to a saved value itself isn't, so a
   changed answer is released as it reads.

@@ -102,7 +102,7 @@ every comment.
 
 ## Someone who was listed in the wrong team
 ```stet
-matched = pool.correct_path("ann", ["Search", "Engineering", "Acme"], ["Payroll", "Finance", "Acme"])
+count = pool.correct_path("ann", ["Search", "Engineering", "Acme"], ["Payroll", "Finance", "Acme"])
 ```
 
 Give the whole wrong path, however far up it the values have moved. The call releases and discards
