@@ -181,13 +181,13 @@ already at a later one, they'd be upgraded again. So read that save once through
   whatever they submit, whatever is corrected and whatever the clock does.
 - Any of a category's waiting values that would be enough by themselves are released in that round.
   So a batch is the largest group, and asking for more never holds back those who have enough.
-- A value is only released under a category on its path. It only leaves a category once its whole
-  wait there has passed, which is its own, else the category's, else the policy's. After a
-  correction, that path is the right one, and time waited on the wrong one counts toward its waits.
-- A correction counts and changes just the values that match, as described above, and loses and
-  repeats none. It's refused exactly when the right path is empty. Then it changes nothing, nor if
-  nothing matches or the two paths are the same. However many rounds follow, none finds a corrected
-  value in a category that was only on the wrong path.
+- A value is only released under a category on its path, and a round only moves it up once its whole
+  wait has passed. That wait is its own, else the category's, else the policy's. After a correction,
+  its path is the right one, and time waited on the wrong one counts toward its waits.
+- A correction counts and changes just the values that match, as described above, and never loses or
+  repeats one. A corrected value is never released under a category that was only on the wrong path.
+- A correction is refused exactly when the right path is empty. It changes nothing if it's refused,
+  if no value matches, or if the two paths are the same.
 - Terms are refused exactly when an entry is bad, with the first such category and its first reason.
   Otherwise the pool has just those terms, and no call changes them.
 - A pool keeps the order of its submissions, but nothing of their times except the round that
@@ -195,19 +195,20 @@ already at a later one, they'd be upgraded again. So read that save once through
   batches come sorted by category.
 - A round releases at most one batch from a category, and those values leave the pool. Any other
   stays, unless its wait in its last category has passed. Then it's discarded, and counted.
-- A release is refused exactly when the gap is over both the limit and two intervals, and gives the
-  last round and the due one. It then leaves the pool as it was, and never calls `random_below`.
-- Unless you pass a limit, a call within 90 days of the last round is never refused. And once a
-  round has run, no one call can put off the next by more than 90 days, or two intervals if longer.
-- Every batch, of any size, is in the order that its own draws choose, and those are numbers that
-  `random_below` returned. Each order of different values comes from exactly one way to draw, so
-  fair draws favor none, whatever the order of arrival was, and whoever asked for more.
+- A release is refused exactly when the due round is more than both `max_gap` and two intervals
+  after the last. It then gives those two rounds, changes nothing, and never calls `random_below`.
+- If you pass no `max_gap`, a call within 90 days of the last round is never refused. Once a round
+  has run, one such call can't put off the next by more than 90 days, or two intervals if longer.
+- Every batch is shuffled by numbers that `random_below` returned. Each order of different values
+  comes from exactly one choice of numbers. So fair numbers make every order equally likely, whoever
+  wrote first or asked for more. That each answer is used once, and in turn, is only tested.
 - Given the same random numbers, every round releases exactly the same if the contributors have
   other names, or submit at other times in the same intervals, with the calls in the same order.
-- A pool that's saved can be restored, and is then just as it was. Whatever the bytes are, a pool
-  is only restored from them if it has a checksum and passes it.
-- `submit` and `correct_path` never panic. Nor does `release`, if `random_below` answers in range,
-  and the pool holds and has discarded no more than 2^56 values in all.
+- A pool that's saved can be restored, and is then just as it was. A save is only restored if it has
+  a checksum and passes it. That the checksum notices damage is only tested.
+- `correct_path` never panics. Nor does `submit`, if any wait or minimum that it's given is
+  positive. Nor does `release`, if `random_below` answers in range, and the pool holds and has
+  discarded no more than 2^56 values in all.
 
 **Where the proofs stop**
 - They hold whatever `random_below` answers, as long as it doesn't run another pool's round. They
@@ -223,10 +224,10 @@ already at a later one, they'd be upgraded again. So read that save once through
   nothing but the order inside a batch.
 - That the order of the terms changes nothing, and how long a round or a correction of a million
   values takes.
-- That `random_below`'s answers are used in the order that it gave them. Generated histories are
-  compared with a plain model, which predicts each batch's exact order.
-- Saving values that hold a Map, and restoring what was saved by an earlier version of the package
-  or of your type.
+- That each of `random_below`'s answers is used once, and in turn. Generated histories are compared
+  with a plain model, which predicts each batch's exact order.
+- Saving values that are records with fields, or that hold a Map, and restoring what was saved by an
+  earlier version of the package or of your type.
 - That damage to a saved pool is noticed. Three pools are tried with every change of one byte, and
   each is refused, or keeps its contributors, waits, terms and minimums. Damage to a value itself
   isn't noticed.
