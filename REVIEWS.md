@@ -39,7 +39,7 @@ daily rounds. Each of these was run.
    0.15 seconds.
 5. **These gaps are in README already,** and are as it says.
    - A first round dated day 20,000 discards what's in a last category, and day 400 releases
-     nothing. A later round that's 90 days ahead does the same, and stops rounds for those 90 days.
+     nothing. A later round that's 90 days ahead discards early too, and stops rounds until then.
    - A submission dated day 20,000 is still held on day 400, and no call removes it.
    - One changed byte in a save publishes "pay is fair" as "pay is hair".
    - "Ann" and "ann" are released together, with nobody else.
