@@ -45,3 +45,37 @@ daily rounds. Each of these was run.
    - "Ann" and "ann" are released together, with nobody else.
    - With a minimum of 8 for Legal, two people in Legal's Patents team are released by themselves.
    - A writer's minimum of 0 panics.
+
+## 2027-01-08, at 91b36e8
+**No bug was found.** This review looked where the one above didn't, whose questions are still open.
+
+### What was tried
+- 22,000 random pools, saved by 11 earlier commits from the first with a checksum on. Each opens,
+  saves again, and carries on exactly as it did in the version that saved it.
+- A server that keeps a pool in Stet's store, with 8 callers submitting, correcting and releasing at
+  once. It was killed twice, and its values went from dollars to cents. All 400 came out once each.
+- A JavaScript build, on 2,000 saves. Its batches and its own saves are the same as a native one's.
+- `stet release` of a program that adds the package, for eight types of value, and
+  `stet prove deps`.
+- Saving NaN, decimals, sets and JSON that's nested as deeply as its reader allows. Reading `Text`
+  back as a record, and a variant that has gained a case. A later version of a value is refused.
+- Every change of one byte, in saves whose values are optional or have defaults. None that opens has
+  more than one value changed.
+- A save of 4.5 GB, a million terms, paths of 200 steps, long names that are nearly alike, and
+  minimums near the largest Int. No round took two seconds. A pool of 500 MB peaked at 1.4 GB.
+
+### For the owner to decide
+Days, paths and the policy are as above. Each of these was run.
+
+1. **A correction can restart a wait later even where the value keeps its step,** which the ticket
+   doesn't allow. NOTES.md gives this as a rule, but its open question only asks about moving down.
+   Payroll waits 4 days. Ann writes in Search on day 0, and is corrected to Payroll on day 5. Bob
+   writes in Acme on day 4. By the ticket, day 8 releases both under Acme. The program discards
+   Bob's on day 8, and Ann's on day 11.
+   - Here the ticket's answer keeps SPEC.md's promise, since by day 8 Ann has had the 7 days that
+     Payroll and Finance add up to. But if she were alone, the ticket would discard hers on day 10,
+     a day before rule 6 allows.
+2. **A submission that's dated too early can skip its wait.** README only warns of one that's dated
+   ahead. In a new pool, Ann writes in Legal on day 20,000, while the clock says day 0. Rounds run
+   from day 20,001, when Bob writes in Acme. Both are released under Acme on day 20,002, where with
+   the right date it's day 20,005. Once a round has run, a value can't join before the next one.
