@@ -2,11 +2,9 @@
 
 import bytes
 import company { EmptyPath, Pool, Terms }
-import ./days { Correct, Write, acme, day, legal, outcome, policy, restarted, submit }
-
-const search: List<Text> = ["Search", "Engineering", "Acme"]
-const payroll: List<Text> = ["Payroll", "Finance", "Acme"]
-const finance: List<Text> = ["Finance", "Acme"]
+import ./days {
+  Correct, Write, acme, day, finance, legal, outcome, payroll, policy, restarted, search, submit,
+}
 
 const ann = Write { who: "ann", path: search }
 

@@ -8,6 +8,9 @@ pub const policy = Policy { min_contributors: 2, wait: 3 * day, interval: day }
 
 pub const acme: List<Text> = ["Acme"]
 pub const legal: List<Text> = ["Legal", "Acme"]
+pub const finance: List<Text> = ["Finance", "Acme"]
+pub const payroll: List<Text> = ["Payroll", "Finance", "Acme"]
+pub const search: List<Text> = ["Search", "Engineering", "Acme"]
 
 // A submission at noon on a day. Its value is the writer's name, unless it says something else.
 pub data Write {
@@ -28,10 +31,15 @@ pub fn submit(edit pool: Pool<Text>, write: Write) {
 }
 
 // Gives each batch and discard, which have to be the same if the pool is saved and restored after
-// every call.
-pub fn outcome(pool: Pool<Text>, writes: [Write], corrections: [Correct] = []) -> List<Text> {
-  events = play(pool, writes, corrections, restarts: false)
-  expect play(pool, writes, corrections, restarts: true) == events
+// every call. Rounds are run from `first_day` on, and whatever is dated earlier comes before that.
+pub fn outcome(
+  pool: Pool<Text>,
+  writes: [Write],
+  corrections: [Correct] = [],
+  first_day: Int = 1,
+) -> List<Text> {
+  events = play(pool, writes, corrections, first_day, restarts: false)
+  expect play(pool, writes, corrections, first_day, restarts: true) == events
   events
 }
 
@@ -39,16 +47,17 @@ fn play(
   take pool: Pool<Text>,
   writes: [Write],
   corrections: [Correct],
+  first_day: Int,
   restarts: Bool,
 ) -> List<Text> {
   var events = List<Text>()
-  for today in 1..=40 {
-    for write in writes.filter(write => write.on == today - 1) {
+  for today in first_day..first_day + 40 {
+    for write in writes.filter(write => max(write.on + 1, first_day) == today) {
       submit(edit pool, write)
       if restarts { pool = restarted(pool) }
     }
 
-    for correction in corrections.filter(correction => correction.on == today - 1) {
+    for correction in corrections.filter(correction => max(correction.on + 1, first_day) == today) {
       Correct { who, wrong, right, matches, .. } = correction
       expect pool.correct_path(who, wrong, right) == matches
       if restarts { pool = restarted(pool) }
