@@ -7,6 +7,7 @@ import ./histories { Correction, Draw, History, Submission, at, day }
 test "no history exposes anyone" (seed: Int) {
   history = History(seed)
   var released = Set<Int>(), corrected = List<Submission>()
+  var last_round = never_run, first_rounds = Map<Int, Int>()
   for (steps, call) in history.play_with_steps() {
     for step in steps {
       if step is :submit(id) { corrected.push(history.submissions[id]) }
@@ -14,6 +15,14 @@ test "no history exposes anyone" (seed: Int) {
       writer = history.submissions[writer_of].contributor
       for edit source in corrected {
         if source.contributor == writer and source.path == wrong { source.path = right }
+      }
+    }
+
+    round = call.time.floor_div(history.interval) * history.interval
+    if call.refusal is none and round > last_round {
+      last_round = round
+      for id, source in corrected {
+        if source.arrived < round and not first_rounds.has(id) { first_rounds[id] = round }
       }
     }
 
@@ -30,6 +39,7 @@ test "no history exposes anyone" (seed: Int) {
         expect people >= history.need_of(id, batch.category)
         waits = List.filled_by(moves, level => history.wait_of(id, source.path[level..]))
         expect batch.released_at > at(source.arrived + waits.sum())
+        expect batch.released_at >= at(first_rounds[id] + waits.sum())
         expect released.add(id)
       }
     }
@@ -47,7 +57,9 @@ data Waiter {
   passed: List<Text> = [],
   path: List<Text>,
   from: Int,
-  until: Int,
+  // When its wait ends, which isn't known until it has had a round.
+  until: Int = 0,
+  has_had_round: Bool = false,
 }
 
 test "the pool agrees with a plain model" (seed: Int) {
@@ -63,7 +75,7 @@ test "the pool agrees with a plain model" (seed: Int) {
       Submission { contributor, path, arrived, .. } = history.submissions[id]
       var from = max(arrived, last_round) + 1
       while from % history.interval != 0 { from += 1 }
-      waiters.push(Waiter { id, contributor, path, from, until: from + history.wait_of(id, path) })
+      waiters.push(Waiter { id, contributor, path, from })
     }
 
     expect call.match_counts == match_counts
@@ -105,6 +117,7 @@ fn model_correction(
 
     waiter.passed = []
     waiter.path = correction.right
+    if not waiter.has_had_round { continue }
     waiter.until = waiter.from + history.wait_of(waiter.id, waiter.path)
     while waiter.passed.size < steps_up and waiter.until <= last_round {
       waiter.passed.push(waiter.path.remove(0))
@@ -120,6 +133,13 @@ fn model_correction(
 }
 
 fn model_round(edit waiters: List<Waiter>, history: History, round: Int) -> List<Batch<Int>> {
+  for edit waiter in waiters {
+    if waiter.has_had_round or waiter.from > round { continue }
+    waiter.has_had_round = true
+    waiter.from = round
+    waiter.until = round + history.wait_of(waiter.id, waiter.path)
+  }
+
   var batches = List<Batch<Int>>()
   for category in Set.of(waiters.map(waiter => waiter.path)).keys().sorted() {
     present = waiters.filter(waiter => waiter.path == category and waiter.from <= round)
@@ -130,7 +150,7 @@ fn model_round(edit waiters: List<Waiter>, history: History, round: Int) -> List
   }
 
   for edit waiter in waiters {
-    if waiter.until > round { continue }
+    if not waiter.has_had_round or waiter.until > round { continue }
     waiter.passed.push(waiter.path.remove(0))
     waiter.until = round + history.wait_of(waiter.id, waiter.path)
   }
