@@ -14,11 +14,13 @@ days in Payroll. If it should stay in Finance, rules 3 and 6 need an exception.
    can only narrow an arrival down to an interval. Nor do a batch's fields or order show which
    values asked for more.
 3. My value is only released under a category on my path, and never under a broader one until it has
-   had its whole wait in each narrower one.
+   had its whole wait in each narrower one. Time before its first round counts for nothing, however
+   early my submission is dated.
 4. Values are only released in rounds at fixed intervals, so submitting never sets off a release.
 5. My value is released at most once, and in the first round in which it belongs to a group, of the
    values waiting in its category, that has enough different people for every value in it.
-6. My value is discarded only after it has waited in every category on its path, and is then gone.
+6. My value is discarded only after it has waited in every category on its path, counting from its
+   first round, and is then gone.
 7. Saving and restoring a pool changes none of this.
 8. A save is only restored if it has a checksum and passes it.
 9. A refused release leaves everything as if it had never been called.
@@ -44,7 +46,7 @@ days in Payroll. If it should stay in Finance, rules 3 and 6 need an exception.
   reached.
 - A corrected value keeps its step, or the right path's last, and the start of its wait there,
   unless the new waits below that step add up to more than it took to get there. Then its time from
-  joining to the last round is spent on those waits in order, unrounded, and it carries on from
+  its first round to the last is spent on those waits in order, unrounded, and it carries on from
   where that runs out: in a narrower category, or at the same step with a later start.
 - A corrected value whose wait in its new category is already over still gets one round there.
 - Damage to saved terms or a writer's minimum is noticed. Damage to a saved value itself isn't, so a

@@ -86,7 +86,10 @@ the value is discarded, and its writer isn't told. So warn people where you offe
 
 ## Rounds
 Rounds fall on the multiples of `interval`, counted from 1970 in UTC, so `24h` means midnight UTC.
-A value joins at the first round after it arrives, and its wait starts then. Each round
+A value can take part in any round that's later than its submission's date, and can be released in
+the first of them. **Its wait starts at the first round that's really run with it taking part.**
+Time before that counts for nothing, in a correction too. Once it has had a round, missed rounds
+count toward its wait. Each round
 
 1. releases, from each category, the largest group of values that has enough different contributors
    for the need of every value in it, and then
@@ -122,9 +125,18 @@ is more than **90 days** after the last one that was run. That limit, or one tha
 as two intervals if it's shorter. A refused call changes nothing, and asks for no random number.
 Call `release` each round even when the pool is empty, or a quiet spell counts as an outage.
 
-**A smaller error still goes unnoticed, and so does a wrong first round,** which has nothing to go
-by. If either is dated ahead, it ends waits early, and nothing more is released until that date.
-Nor does `submit` check its date, so a value that's dated ahead is held until then.
+A submission that's dated too early still has its whole wait, since that starts at its first round.
+So does one that arrives during an outage. **These wrong dates still go unnoticed:**
+- **A round that's ahead, but within the limit.** It ends the waits that are running early, and
+  nothing more is released until that date.
+- **A pool's first round, however far ahead,** since it has nothing to go by. It ends no wait, but
+  nothing more is released until that date.
+- **A round that's behind.** If it's no later than the last, it does nothing. Otherwise it's run,
+  and starts waits from its own date, so setting the clock right shortens them as an outage would.
+  That's only refused if the jump is over the limit, and passing a longer limit lets it through.
+- **A submission that's ahead.** Its value is held until that date.
+- **A submission that's behind.** Its value can take part in a round that was due before it was
+  really written, if that round hasn't been run yet.
 
 If a refusal came from a wrong clock, set it right, and carry on. After a real outage, each round is
 refused until a call passes a limit that covers the gap. Have a person check the clock and say how
@@ -159,7 +171,11 @@ Don't work one out from the refusal and retry, since that would let every wrong 
 ## Saves from earlier versions
 Every save that has a checksum still opens, and one from before there were terms has no terms. A
 save from before there were checksums doesn't open, damaged or not. An earlier version of the
-package can't open what this one saves.
+package can't open what this one saves, if it's from before there were terms.
+
+Waits used to start at the round after a submission's date, even if that round was never run. In a
+save from then, a value that has had a round carries on as it was, and any other waits from its
+first.
 
 If your program has recorded its saved types, `stet check` stops when you update the package, and
 prints a `stet accept` command that ends in `Pool:same`. Run that one, and not one with `:lost`.
@@ -184,15 +200,17 @@ already at a later one, they'd be upgraded again. So read that save once through
 - A value is only released under a category on its path, and a round only moves it up once its whole
   wait has passed. That wait is its own, else the category's, else the policy's. After a correction,
   its path is the right one, and time waited on the wrong one counts toward its waits.
+- However early its submission is dated, a value never moves up or is discarded until its whole wait
+  has passed since its first round. A wait is measured by the dates of the rounds.
 - A correction counts and changes just the values that match, as described above, and never loses or
   repeats one. A corrected value is never released under a category that was only on the wrong path.
 - A correction is refused exactly when the right path is empty. It changes nothing if it's refused,
   if no value matches, or if the two paths are the same.
 - Terms are refused exactly when an entry is bad, with the first such category and its first reason.
   Otherwise the pool has just those terms, and no call changes them.
-- A pool keeps the order of its submissions, but nothing of their times except the round that
-  follows each. A batch's time is `now` rounded down to the interval, no round runs twice, and
-  batches come sorted by category.
+- A pool keeps the order of its submissions, but nothing of their times except the first round of
+  each. A batch's time is `now` rounded down to the interval, no round runs twice, and batches come
+  sorted by category.
 - A round releases at most one batch from a category, and those values leave the pool. Any other
   stays, unless its wait in its last category has passed. Then it's discarded, and counted.
 - A release is refused exactly when the due round is more than both `max_gap` and two intervals

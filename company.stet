@@ -113,6 +113,8 @@ pub fn Pool.with_terms(policy: Policy, terms: [Terms]) -> Pool<T> fails BadTerms
 // to the broadest, as in ["Search", "Engineering", "Acme"]. `wait` replaces the policy's and the
 // categories'. `min_contributors` keeps this value out of any batch with fewer, counting its own.
 //
+// Its wait starts at the first round that's run with it taking part, however early `now` is.
+//
 // Contributors are compared exactly, so give each person one id that they can't choose.
 pub fn Pool.submit(
   edit self,
@@ -281,7 +283,7 @@ pub fn Pool.release(
   }
 
   // What it released is gone, the rest has only aged, and each discard is counted.
-  claim has_run or fails or identical(@held, all_aged(unreleased, due, in_force))
+  claim has_run or fails or identical(@held, all_aged(unreleased, due, old @last_round, in_force))
   claim has_run or fails or @held.size + @discarded_count == unreleased.size + old @discarded_count
   claim identical(self, Pool {
     ..old self,
@@ -304,8 +306,8 @@ pub fn Pool.release(
 
   @held.retain(report => not released.includes(report, round))
   unreleased_count = @held.size
-  proof aging_cuts_no_wait(@held, round, rules)
-  @held = @held.filter_map(report => report.aged(round, rules))
+  proof aging_cuts_no_wait(@held, round, @last_round, rules)
+  @held = @held.filter_map(report => report.aged(round, @last_round, rules))
   @discarded_count += unreleased_count - @held.size
   @last_round = round
   @crc = checksum_of(@policy, @terms, @last_round, @discarded_count, @held)

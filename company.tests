@@ -172,8 +172,13 @@ test "a round that comes years late skips no category" {
   if each(false, true) { expect run(edit pool, 0h) == [] }
   pool.submit("a", "ann", search, at(5m))
   pool.submit("m", "max", mobile, at(5m))
+
+  // If the late round is their first, their wait only starts then.
+  (has_had_round, released_in) = each((true, 100_001), (false, 100_011))
+  if has_had_round { expect run(edit pool, 1h) == [] }
   expect pool.release(at(100_000h), _ => 0, max_gap: 100_000h) == []
-  expect run(edit pool, 100_001h) == ["Engineering/Acme: a m"]
+  for hour in 100_001..released_in { expect run(edit pool, hour * 1h) == [] }
+  expect run(edit pool, released_in * 1h) == ["Engineering/Acme: a m"]
 }
 
 test "a backdated value gets its whole wait" {

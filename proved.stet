@@ -371,7 +371,8 @@ fn release_both<T: Owned + Copy>(
   spec in_b = b.reports()
   spec round = now.round_down(a.policy.interval)
   spec rules = a.rules()
-  spec is_skipped = a.latest_round() is some(previous)
+  spec last_round = a.latest_round()
+  spec is_skipped = last_round is some(previous)
     and (round <= previous or round - previous > max(max_gap, 2 * a.policy.interval))
 
   from_a = a.release(now, sides => Dice.roll(sides), max_gap) catch _ { [] }
@@ -386,6 +387,7 @@ fn release_both<T: Owned + Copy>(
       left_by(in_b, round, rules),
       aliases,
       round,
+      last_round,
       rules,
     )
   }

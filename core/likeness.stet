@@ -72,14 +72,19 @@ pub proof fn they_age_alike<T: Owned + Copy>(
   b: [Report<T>],
   aliases: Map<Text, Text>,
   round: Moment,
+  last_round: Moment?,
   rules: Rules,
 ) {
   require are_alike(a, b, aliases)
 
-  claim are_alike(all_aged(a, round, rules), all_aged(b, round, rules), aliases)
+  claim are_alike(
+    all_aged(a, round, last_round, rules),
+    all_aged(b, round, last_round, rules),
+    aliases,
+  )
 
   if not a.is_empty() {
-    they_age_alike(a[..a.size - 1], b[..b.size - 1], aliases, round, rules)
+    they_age_alike(a[..a.size - 1], b[..b.size - 1], aliases, round, last_round, rules)
   }
 }
 

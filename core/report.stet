@@ -18,7 +18,8 @@ pub type Report<T: Owned + Copy> {
   // states the policy's wait in place of none, which comes to the same in a pool that has no terms.
   pub readonly wait: Period?,
   pub readonly min_contributors: Quorum?,
-  // The first round that it could take part in. The exact time of its arrival is never kept.
+  // The first round that it took part in, or until it has had one, the first that it could. The
+  // exact time of its arrival is never kept.
   pub readonly joined: Moment,
   // Where it is on its path, and when its wait there began.
   pub readonly level: Size,
@@ -53,21 +54,32 @@ pub fn Report.accepts(self, headcount: Int) -> Bool { (@min_contributors else 1)
 
 // Moves a report that the round didn't release up by one category, if its wait has passed. Returns
 // none if its path has run out. The wait starts again, so a late round never skips a category.
-pub fn Report.aged(self, round: Moment, rules: Rules) -> Report<T>? {
-  spec has_waited =
-    round.micros() - @since.micros() >= rules.wait_in(@path[@level..], @wait).micros()
+//
+// A report's own first round only starts its wait, since its date may have been too early.
+pub fn Report.aged(self, round: Moment, last_round: Moment?, rules: Rules) -> Report<T>? {
+  spec is_first = @since <= round and not (last_round is some(previous) and @joined <= previous)
+  spec has_waited = not is_first
+    and round.micros() - @since.micros() >= rules.wait_in(@path[@level..], @wait).micros()
 
   claim (result is none) == (has_waited and @level == @path.size - 1)
   claim if result is some(next) {
     identical(
-      (next.value, next.contributor, next.path, next.wait, next.min_contributors, next.joined),
-      (@value, @contributor, @path, @wait, @min_contributors, @joined),
+      (next.value, next.contributor, next.path, next.wait, next.min_contributors),
+      (@value, @contributor, @path, @wait, @min_contributors),
     )
-      and if has_waited {
-        next.level == @level + 1 and next.since == round
+      and if is_first {
+        next.joined == round and next.level == 0 and next.since == round
+      } else if has_waited {
+        next.joined == @joined and next.level == @level + 1 and next.since == round
       } else {
-        next.level == @level and next.since == @since
+        next.joined == @joined and next.level == @level and next.since == @since
       }
+  }
+
+  // A report always joins after the last round that was run, so no save needs a flag for this.
+  has_had_round = last_round is some(last) and @joined <= last
+  if @takes_part(round) and not has_had_round {
+    return Report { ..self, joined: round, level: 0, since: round }
   }
 
   if round - @since < rules.find_wait(@path[@level..], @wait) { return self }
@@ -184,9 +196,10 @@ pub spec fn waiting_in<T: Owned + Copy>(
 pub spec fn all_aged<T: Owned + Copy>(
   reports: [Report<T>],
   round: Moment,
+  last_round: Moment?,
   rules: Rules,
 ) -> [Report<T>] {
-  reports.filter_map(report => report.aged(round, rules))
+  reports.filter_map(report => report.aged(round, last_round, rules))
 }
 
 pub proof fn repeats_count_once<T: Owned + Copy>(reports: [Report<T>], author: Text) {
@@ -200,13 +213,16 @@ pub proof fn repeats_count_once<T: Owned + Copy>(reports: [Report<T>], author: T
 pub proof fn aging_cuts_no_wait<T: Owned + Copy>(
   reports: [Report<T>],
   round: Moment,
+  last_round: Moment?,
   rules: Rules,
 ) {
   require every report in reports { report.spare_time(rules) >= 0 }
 
-  claim every report in all_aged(reports, round, rules) { report.spare_time(rules) >= 0 }
+  claim every report in all_aged(reports, round, last_round, rules) {
+    report.spare_time(rules) >= 0
+  }
 
   if not reports.is_empty() {
-    aging_cuts_no_wait(reports[..reports.size - 1], round, rules)
+    aging_cuts_no_wait(reports[..reports.size - 1], round, last_round, rules)
   }
 }

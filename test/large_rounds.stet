@@ -65,6 +65,7 @@ fn with_a_minimum_for_every_value(least: Quorum, expected_count: Int) {
 fn with_every_value_corrected() {
   var pool = Pool<Text>.new(policy)
   for id in 0..value_count { pool.submit("comment {id}", "ann", team(0), Moment.epoch()) }
+  check_round("one writer's values start to wait", edit pool, 1, 0)
   check_round("one writer's values move up", edit pool, 4, 0)
 
   start = Clock.monotonic()

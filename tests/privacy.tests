@@ -75,7 +75,7 @@ test "however four values arrive, each order comes from exactly one way to draw"
     pool.submit(value, contributor, ["team of {contributor}", "Acme"], at(minute))
   }
 
-  expect pool.release(at(120), _ => 0) == []
+  for minute in [60, 120] { expect pool.release(at(minute), _ => 0) == [] }
   var orders = Set<List<Text>>()
   for way in 0..24 {
     var same_pool = copy pool, place = 1

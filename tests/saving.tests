@@ -14,7 +14,7 @@ fn small_pool() -> Pool<Answer> {
   var pool = Pool<Answer>.new(Policy { min_contributors: 2, wait: 2h, interval: 1h })
   pool.submit(Answer { stars: 2, comment: "too loud" }, "ann", ["Legal", "Acme"], at(5m))
   pool.submit(Answer { stars: 5, comment: "fine" }, "bob", ["Sales", "Acme"], at(65m))
-  _ = pool.release(at(3h), _ => 0)
+  for hour in 1..=3 { _ = pool.release(at(hour * 1h), _ => 0) }
   pool
 }
 
@@ -60,7 +60,7 @@ fn busy_pool() -> Pool<Answer> {
   }
 
   pool.submit(Answer { stars: 5, comment: "" }, "bob", ["Sales", "Acme"], at(65m), 5h)
-  _ = pool.release(at(5h), _ => 0)
+  for hour in 1..=5 { _ = pool.release(at(hour * 1h), _ => 0) }
   pool
 }
 
@@ -195,7 +195,7 @@ test "a damaged pool is refused, or keeps its contributors and their waits" {
 
 // How many of Legal's values are released on a day, if that many others join Ann's the day before.
 fn released_with(take pool: Pool<Text>, others: Int, today: Int) -> Int {
-  _ = pool.release(at((today - 1) * day), _ => 0)
+  for earlier in [1, today - 1] { _ = pool.release(at(earlier * day), _ => 0) }
   for other in 0..others { pool.submit("", "{other}", legal, at((today - 1) * day)) }
   pool.release(at(today * day), _ => 0).sum(batch => batch.values.size)
 }
