@@ -3,7 +3,7 @@
 
 import bytes { Bytes }
 import codec
-import company { Policy, Pool }
+import company { Batch, Policy, Pool }
 
 // The first version was in dollars, and the second is in cents.
 data PayV1 is Bytes { amount: u32 }
@@ -44,6 +44,32 @@ test "values mean the same, whichever version saved them" (earlier: List<SurveyV
 }
 
 fn in_cents(pay: PayV1) -> Pay { Pay { amount: Int(pay.amount) * 100 } }
+
+// A pool and the batches that haven't been published yet, saved together as README.md says.
+data State<T: Owned + Copy> { pool: Pool<T>, unpublished: List<Batch<T>> }
+
+State<T: Owned + Copy + Bytes<For>> is Bytes
+
+fn save_state<T: Owned + Copy + Bytes<bytes.Anywhere>>(batched: [T], held: [T]) -> List<u8> {
+  var pool = Pool<T>.new(Policy { min_contributors: 1, wait: 1h, interval: 1h })
+  for value in batched { pool.submit(value, "bob", ["Acme"], Moment.epoch()) }
+  unpublished = pool.release(Moment.epoch() + 1h, n => n - 1)
+  for value in held { pool.submit(value, "ann", ["Acme"], Moment.epoch() + 1h) }
+  bytes.encode(State { pool, unpublished })
+}
+
+// Gives the values of the saved batches, and those that the pool then releases.
+fn restore_state<T: Owned + Copy + Bytes<bytes.Anywhere>>(saved: [u8]) -> (List<T>, List<T>)? {
+  var state = try bytes.try_decode<State<T>>(saved)
+  released = state.pool.release(Moment.epoch() + 2h, n => n - 1)
+  (state.unpublished.flat_map(batch => batch.values), released.flat_map(batch => batch.values))
+}
+
+test "a pool and a batch that were saved together in dollars are both read in cents" {
+  saved = save_state(batched: [PayV1 { amount: 5 }], held: [PayV1 { amount: 3 }])
+  (batched, held) = try restore_state<Pay>(saved)
+  expect held == [Pay { amount: 300 }] and batched == [Pay { amount: 500 }]
+}
 
 // A pool with 300 cents, from before saves recorded versions. README.md says how to read it.
 const cents_with_no_version = """
