@@ -34,13 +34,16 @@ data SurveyV1 is Bytes { pay: PayV1, bonuses: List<PayV1> }
 data Survey is Bytes { pay: Pay, bonuses: List<Pay>, remark: Text = "" }
 
 test "values mean the same, whichever version saved them" (earlier: List<SurveyV1>) {
-  current = earlier.map(survey => Survey {
+  current = all_in_cents(earlier)
+  expect restore<Survey>(save(earlier)) == current
+  expect restore<Survey>(save(current)) == current
+}
+
+fn all_in_cents(surveys: [SurveyV1]) -> List<Survey> {
+  surveys.map(survey => Survey {
     pay: in_cents(survey.pay),
     bonuses: survey.bonuses.map(bonus => in_cents(bonus)),
   })
-
-  expect restore<Survey>(save(earlier)) == current
-  expect restore<Survey>(save(current)) == current
 }
 
 fn in_cents(pay: PayV1) -> Pay { Pay { amount: Int(pay.amount) * 100 } }
@@ -69,6 +72,15 @@ test "a pool and a batch that were saved together in dollars are both read in ce
   saved = save_state(batched: [PayV1 { amount: 5 }], held: [PayV1 { amount: 3 }])
   (batched, held) = try restore_state<Pay>(saved)
   expect held == [Pay { amount: 300 }] and batched == [Pay { amount: 500 }]
+}
+
+test "a pool and its batches mean the same, whichever version saved them" (
+  batched: List<SurveyV1>,
+  held: List<SurveyV1>,
+) {
+  current = (all_in_cents(batched), all_in_cents(held))
+  expect restore_state<Survey>(save_state(batched, held)) == current
+  expect restore_state<Survey>(save_state(current.0, current.1)) == current
 }
 
 // A pool with 300 cents, from before saves recorded versions. README.md says how to read it.
