@@ -21,7 +21,8 @@ days in Payroll. If it should stay in Finance, rules 3 and 6 need an exception.
    values waiting in its category, that has enough different people for every value in it.
 6. My value is discarded only after it has waited in every category on its path, counting from its
    first round, and is then gone.
-7. Saving and restoring a pool changes none of this.
+7. Saving and restoring a pool changes none of this. If I save and upgrade as README.md says, my
+   saved values mean what they meant before.
 8. A save is only restored if it has a checksum and passes it.
 9. A refused release leaves everything as if it had never been called.
 10. In any round, my asking for more never holds back values that would be enough without mine.

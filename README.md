@@ -160,13 +160,37 @@ Don't work one out from the refusal and retry, since that would let every wrong 
   `correct_path` returns shows whether someone wrote, so that's for the operator alone too.
 - **Save the pool before you publish a round.** Otherwise a crash brings those values back, and
   anyone who compares the two batches can pick out a value that was added in between. Save the
-  batches with it, so that they aren't lost.
+  batches with it, [as shown below](#saving-a-pool-with-its-batches), so that they aren't lost.
 - **Keep a saved pool safe, and restore only the latest.** Its checksum catches accidents, but not
   someone who edits it. An older copy would release its values again.
 - **Choose a long interval.** A batch's time can show the interval in which its last contributor
   wrote, though not which value is theirs.
 - **Mind what the values say.** They're released as written, even if one is signed, or if everyone
   in a team gave the same answer.
+
+## Saving a pool with its batches
+Keep both in one record, and **mark it `is_saved = true`.** Only then does the save record the
+versions of your values, so that their upgrades are run.
+
+```stet
+import bytes { Bytes }
+import io
+import privacy/company { Batch, Pool }
+
+data Pay is Bytes { amount: u32 }  // In dollars.
+
+data State { pool: Pool<Pay>, unpublished: List<Batch<Pay>> }
+State is Bytes { is_saved = true }
+
+fn save(state: State) { io.save("state.bin", bytes.encode(state)) }
+fn load() -> State? { bytes.try_decode<State>(io.read("state.bin")) }
+```
+
+After a round, add its batches to `unpublished`, save, and then publish them. Once they're out,
+remove them and save again.
+
+The mark has to be on the outermost record. A pool that's saved by itself has its own, but that does
+nothing inside a *plain* record, which is one with no mark. Nor does `State`'s, inside another.
 
 ## Saves from earlier versions
 Every save that has a checksum still opens, and one from before there were terms has no terms. A
@@ -181,10 +205,42 @@ If your program has recorded its saved types, `stet check` stops when you update
 prints a `stet accept` command that ends in `Pool:same`. Run that one, and not one with `:lost`.
 
 ## Changing your type of value
-A saved pool's values can gain a field, or get a new version and an `upgrade`
-(`stet doc HOW.migrate`). `stet check` can't prove that the checksum still holds then, and prints a
-`stet accept` command that ends in `Pool:same`. The checksum leaves out the values, so that's safe
-if your change is.
+A saved value can get a new version and an `upgrade` (`stet doc HOW.migrate`). To take the `Pay`
+above from dollars to cents:
+
+1. Before you change it, check that everything that saves a `Pay` is marked, as `State` is. Run
+   `stet accept`, and commit saved/. Until you have, `stet check` has nothing to compare with.
+2. Keep the old declaration under another name, with the same fields, and write the new one.
+   ```stet
+   data PayV1 is Bytes { amount: u32 }  // In dollars.
+   data Pay { amount: Int }             // In cents.
+
+   Pay is Bytes {
+     version = 2
+     fn upgrade(take old: PayV1) -> Pay { Pay { amount: Int(old.amount) * 100 } }
+   }
+   ```
+3. Run `stet check`. It stops with `old-bytes` errors about `Pool`, `Pay` and `State`. **It warns
+   about all three whether or not your saves are safe,** so judge them by the list below.
+4. If they're safe, accept them in one command, since none is accepted alone, and commit saved/.
+   Name just the types that it warned about: with only a bare pool, there's no `State`.
+   ```sh
+   stet accept Pool:same Pay:same State:same
+   ```
+5. Before you release, have the new program read a copy of a real save, and look at the amounts in
+   its batches and its pool. Don't publish from the copy. The old program can't read what the new
+   one saves.
+6. Keep `PayV1` and the upgrade for as long as any save might have one.
+
+Accepting converts nothing and checks nothing. It only takes your word.
+- **`Pool:same` is safe if your change is.** Stet can't prove that the pool's checksum still holds,
+  but that leaves out the values. It's all that's asked for if `Pay` only gains a field that has a
+  default.
+- **`Pay:same` and `State:same` are safe** if each `Pay` was saved, and will be read, in a marked
+  outermost record, a bare pool or a server's store.
+- **They aren't safe** if any is saved or read in a plain record, or in a list of values by
+  themselves. The upgrade isn't run there, and 3 dollars comes out as 3 cents, with no error.
+- Don't accept with `:lost` here. That says that nothing has to read your old saves.
 
 Saves used not to record versions, and the values in those are read as version 1. If yours were
 already at a later one, they'd be upgraded again. So read that save once through
@@ -245,7 +301,8 @@ already at a later one, they'd be upgraded again. So read that save once through
 - That each of `random_below`'s answers is used once, and in turn. Generated histories are compared
   with a plain model, which predicts each batch's exact order.
 - Saving values that are records with fields, or that hold a Map, and restoring what was saved by an
-  earlier version of the package or of your type.
+  earlier version of the package or of your type. A script follows the steps above for saving and
+  upgrading, in a separate program.
 - That damage to a saved pool is noticed. Three pools are tried with every change of one byte, and
   each is refused, or keeps its contributors, waits, terms and minimums. Damage to a value itself
   isn't noticed.

@@ -9,12 +9,12 @@ trap 'rm -rf "$work"' EXIT
 
 fail() { echo "$1" >&2; exit 1; }
 
-# Prints the block of code in README.md that has these words.
+# Prints the block of code in README.md that has these words, without its margin.
 from_readme() {
   awk -v words="$1" '
     /^ *```/ && inside && index(block, words) { printf "%s", block }
-    /^ *```/ { inside = !inside; block = ""; next }
-    { block = block $0 "\n" }
+    /^ *```/ { inside = !inside; block = ""; margin = index($0, "`"); next }
+    { block = block substr($0, margin) "\n" }
   ' "$package/README.md" | grep . || fail "README.md has no code with \`$1\`"
 }
 

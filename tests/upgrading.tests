@@ -51,7 +51,7 @@ fn in_cents(pay: PayV1) -> Pay { Pay { amount: Int(pay.amount) * 100 } }
 // A pool and the batches that haven't been published yet, saved together as README.md says.
 data State<T: Owned + Copy> { pool: Pool<T>, unpublished: List<Batch<T>> }
 
-State<T: Owned + Copy + Bytes<For>> is Bytes
+State<T: Owned + Copy + Bytes<For>> is Bytes { is_saved = true }
 
 fn save_state<T: Owned + Copy + Bytes<bytes.Anywhere>>(batched: [T], held: [T]) -> List<u8> {
   var pool = Pool<T>.new(Policy { min_contributors: 1, wait: 1h, interval: 1h })
