@@ -208,8 +208,9 @@ prints a `stet accept` command that ends in `Pool:same`. Run that one, and not o
 A saved value can get a new version and an `upgrade` (`stet doc HOW.migrate`). To take the `Pay`
 above from dollars to cents:
 
-1. Before you change it, check that everything that saves a `Pay` is marked, as `State` is. Run
-   `stet accept`, and commit saved/. Until you have, `stet check` has nothing to compare with.
+1. Before you change it, check that every record that saves a `Pay` is marked, as `State` is. If one
+   isn't, [mend that first](#if-you-have-already-saved-a-plain-record). Run `stet accept`, and
+   commit saved/. Until you have, `stet check` has nothing to compare with.
 2. Keep the old declaration under another name, with the same fields, and write the new one.
    ```stet
    data PayV1 is Bytes { amount: u32 }  // In dollars.
@@ -245,6 +246,37 @@ Accepting converts nothing and checks nothing. It only takes your word.
 Saves used not to record versions, and the values in those are read as version 1. If yours were
 already at a later one, they'd be upgraded again. So read that save once through
 `type OldPool = distinct Pool<T>`, as [tests/upgrading.tests](tests/upgrading.tests) does.
+
+## If you have already saved a plain record
+Its bytes don't say which version its values are, so you have to know. Stop the program, and keep a
+copy of the save until you've checked the amounts as in step 5.
+
+- **If they're all version 1, and so is `Pay`,** add `is_saved = true` to the record, and run
+  `stet accept`. The save opens as it is, and you can then upgrade as above.
+- **If they're all version 1, but you've accepted an upgrade,** they're being misread, though the
+  save is sound so long as the upgraded program hasn't written it. Add the mark. `stet check` then
+  says that `Pay` "is now read with its version", which is what you want, so run the command below.
+  Despite its name, it changes no save, and yours is upgraded as it's read.
+  ```sh
+  stet accept State:lost
+  ```
+- **If they're all at today's version, and that's 2 or later,** don't add the mark, or they'd be
+  upgraded again. Leave `State` as it is, and move the save into a new record, once:
+  ```stet
+  data MarkedState { pool: Pool<Pay>, unpublished: List<Batch<Pay>> }
+  MarkedState is Bytes { is_saved = true }
+
+  fn move_save() {
+    State { pool, unpublished } = load() else panic("the save was refused")
+    io.save("marked.bin", bytes.encode(MarkedState { pool, unpublished }))
+    io.remove("state.bin")
+  }
+  ```
+  From then on, save and load only `MarkedState`. Delete `State`, and accept that with `State:lost`.
+- **If the upgraded program has written over a save that had old values,** it may hold both dollars
+  and cents, and nothing in it tells them apart. Move it as in the case above, so that this can't
+  happen again, and don't publish its amounts unless you can check them against records of your own.
+  An earlier save lacks what has come in since, and would repeat what has been published since.
 
 ## What's proved
 - A batch has only values that were waiting in its category. They come from at least as many
@@ -301,8 +333,8 @@ already at a later one, they'd be upgraded again. So read that save once through
 - That each of `random_below`'s answers is used once, and in turn. Generated histories are compared
   with a plain model, which predicts each batch's exact order.
 - Saving values that are records with fields, or that hold a Map, and restoring what was saved by an
-  earlier version of the package or of your type. A script follows the steps above for saving and
-  upgrading, in a separate program.
+  earlier version of the package or of your type. [slow/upgrade_steps.sh](slow/upgrade_steps.sh),
+  which is run by hand, follows the steps above in a separate program.
 - That damage to a saved pool is noticed. Three pools are tried with every change of one byte, and
   each is refused, or keeps its contributors, waits, terms and minimums. Damage to a value itself
   isn't noticed.
