@@ -117,7 +117,33 @@ value, and takes under half a second for a million.
 - It keeps its writer's own wait and minimum, and gets the terms of its new categories.
 - **A correction never cuts a wait short.** If terms give the new categories below that step longer
   waits than the value took to get there, it makes up the difference first. So if Payroll's wait is
-  10 days, a value that has waited for 4 goes back down to Payroll for the other 6.
+  10 days, a value that has waited for 4 goes back down to Payroll for the other 6. If
+  it's 4 days, that value stays one step up, in Finance, but its wait there starts afresh.
+
+**Correcting back isn't an undo.** It's a new correction, which starts from wherever the first left
+each value. So a slip can cost a value its place, even if you correct it straight back:
+- **If the mistaken path is too short** for the step that the value has reached, it loses steps, and
+  doesn't get them back. Say that Ann's has moved from Search up to Acme, where Bob's is about to
+  join it. Correct hers to `["Acme"]` and back, and it's in Search again, so both may be discarded.
+- **If the mistaken path has longer waits,** the value may move down or start its wait later, and
+  correcting back doesn't make up for that.
+- **If a round is run in between,** the value takes part on the mistaken path. It may miss its
+  company, move up, be discarded, or be released under a category that isn't its writer's.
+- **If the writer had other values on the mistaken path,** correcting back moves those too.
+
+To guard against a slip, have the operator confirm the person and both paths before the correction
+counts. You can try it on a copy, to show them how many values match:
+
+```stet
+var trial = copy pool
+count = trial.correct_path(contributor, wrong_path, right_path)
+if operator_confirms(contributor, wrong_path, right_path, count) { pool = trial }
+```
+
+Let no submission, round or other correction reach the pool until they've answered, and never run a
+round on the copy. If you can't hold those off, drop the copy, and make the confirmed call on the
+pool itself. **Don't undo a slip by restoring an earlier save,** unless nothing else has happened
+since. That loses later submissions, and releases values again that were already published.
 
 ## Wrong dates and outages
 A pool can't tell a wrong clock from a long outage. So `release` is refused if the round that's due

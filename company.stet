@@ -156,6 +156,9 @@ pub fn Pool.submit(
 // A value stays as many steps up as it was, or goes to the last category of a path that's too
 // short, and its wait there runs on. But if terms give the new categories below that step longer
 // waits than it has had, it finishes those first.
+//
+// Correcting back isn't an undo, and may leave a value lower down its path. So confirm both paths
+// before you call this.
 pub fn Pool.correct_path(
   edit self,
   contributor: Str,

@@ -120,3 +120,49 @@ test "a value that has had time for the longer wait keeps its step, and no day c
     == ["day 6, Finance/Acme: ann bob"]
   expect outcome(pool, [ann], corrections) == ["day 11, 1 discarded"]
 }
+
+// Ann's value would have met Bob's in Acme on day 8.
+const ann_and_bob: List<Write> = [ann, Write { who: "bob", path: acme, on: 7 }]
+
+test "correcting back isn't an undo" {
+  there_and_back = [
+    move_ann(acme, on: 7),
+    Correct { who: "ann", wrong: acme, right: search, on: 7 },
+  ]
+  expect outcome(box(), ann_and_bob, there_and_back)
+    == ["day 11, 1 discarded", "day 16, 1 discarded"]
+  expect outcome(box(), ann_and_bob) == ["day 8, Acme: ann bob"]
+}
+
+test "nor is it by way of a path with longer waits" {
+  pool = box([Terms { category: payroll, wait: 10 * day }])
+  back = Correct { who: "ann", wrong: payroll, right: search, on: 7 }
+  expect outcome(pool, ann_and_bob, [move_ann(payroll, on: 7), back])
+    == ["day 11, 1 discarded", "day 14, 1 discarded"]
+  expect outcome(pool, ann_and_bob) == ["day 8, Acme: ann bob"]
+}
+
+test "correcting back also takes the writer's values that were on the other path all along" {
+  writes = [
+    ann,
+    Write { ..ann, path: payroll, says: "a2" },
+    Write { who: "bob", path: search, on: 1 },
+  ]
+  back = Correct { who: "ann", wrong: payroll, right: search, on: 1, matches: 2 }
+  expect outcome(box(), writes, [move_ann(payroll, on: 1), back])
+    == ["day 2, Search/Engineering/Acme: a2 ann bob"]
+}
+
+test "a correction that's tried on a copy only counts if it's confirmed" {
+  is_confirmed = each(false, true)
+  var pool = box_after(ann_and_bob, last_day: 7)
+  var trial = copy pool
+  expect trial.correct_path("ann", search, ["Other firm"]) == 1
+  if is_confirmed { pool = trial }
+  expect outcome(pool, [], first_day: 8)
+    == if is_confirmed {
+      ["day 10, 1 discarded", "day 11, 1 discarded"]
+    } else {
+      ["day 8, Acme: ann bob"]
+    }
+}
