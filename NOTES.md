@@ -1,11 +1,7 @@
 # Notes
 
 ## Open questions
-**May a correction cut short a longer wait on the right path?** Say that Payroll's terms give it 10
-days, and Ann's value left Search after 3. The ticket on corrections keeps it one step up, in
-Finance, where it could be released at once. Rule 3 and SPEC.md forbid that until the 10 days have
-passed, and the ticket doesn't lift them. So the rule is kept, and hers spends the rest of those
-days in Payroll. If it should stay in Finance, rules 3 and 6 need an exception.
+None.
 
 ## Rules that must always hold
 1. My value is never released among fewer different people than I asked for, or than its category
@@ -28,6 +24,7 @@ days in Payroll. If it should stay in Finance, rules 3 and 6 need an exception.
 10. In any round, my asking for more never holds back values that would be enough without mine.
 11. Once it's corrected, my value is never released under a category that was only on the wrong
     path. For rules 3 and 6, my path is then the right one, and time waited on the wrong one counts.
+    So a correction never cuts a wait short.
 12. A correction never loses or repeats a value, and never changes anyone else's.
 
 ## Other rules
