@@ -220,15 +220,15 @@ nothing inside a *plain* record, which is one with no mark. Nor does `State`'s, 
 
 ## Saves from earlier versions
 Every save that has a checksum still opens, and one from before there were terms has no terms. A
-save from before there were checksums doesn't open, damaged or not. An earlier version of the
-package can't open what this one saves, if it's from before there were terms.
+save from before there were checksums doesn't open, damaged or not. A version of the package
+from before there were terms can't open what this one saves.
 
 Waits used to start at the round after a submission's date, even if that round was never run. In a
 save from then, a value that has had a round carries on as it was, and any other waits from its
 first.
 
-If your program has recorded its saved types, `stet check` stops when you update the package, and
-prints a `stet accept` command that ends in `Pool:same`. Run that one, and not one with `:lost`.
+If your program has recorded its saved types, `stet check` may stop when you update the package, and
+print a `stet accept` command that ends in `Pool:same`. Run that one, and not one with `:lost`.
 
 ## Changing your type of value
 A saved value can get a new version and an `upgrade` (`stet doc HOW.migrate`). To take the `Pay`
@@ -315,16 +315,17 @@ copy of the save until you've checked the amounts as in step 5.
   wait has passed. That wait is its own, else the category's, else the policy's. After a correction,
   its path is the right one, and time waited on the wrong one counts toward its waits.
 - However early its submission is dated, a value never moves up or is discarded until its whole wait
-  has passed since its first round. A wait is measured by the dates of the rounds.
+  has passed since its first round, going by the rounds' dates. That leaves out a value that had its
+  first round under an earlier version of the package.
 - A correction counts and changes just the values that match, as described above, and never loses or
   repeats one. A corrected value is never released under a category that was only on the wrong path.
 - A correction is refused exactly when the right path is empty. It changes nothing if it's refused,
   if no value matches, or if the two paths are the same.
 - Terms are refused exactly when an entry is bad, with the first such category and its first reason.
   Otherwise the pool has just those terms, and no call changes them.
-- A pool keeps the order of its submissions, but nothing of their times except the first round of
-  each. A batch's time is `now` rounded down to the interval, no round runs twice, and batches come
-  sorted by category.
+- A pool keeps the order of its submissions, but nothing of their times except the round that
+  follows each. A batch's time is `now` rounded down to the interval, no round runs twice, and
+  batches come sorted by category.
 - A round releases at most one batch from a category, and those values leave the pool. Any other
   stays, unless its wait in its last category has passed. Then it's discarded, and counted.
 - A release is refused exactly when the due round is more than both `max_gap` and two intervals
