@@ -81,8 +81,6 @@ fn shuffle_each<T: Owned + Copy>(edit batches: [Batch<T>], random_below: fn(Int)
   claim are_reordered(batches, old batches) and are_shuffles(batches, old batches, drawn())
 
   for at in 0..batches.size {
-    invariant are_reordered(batches, old batches)
-
     // The batches that are done account for every draw so far.
     invariant are_shuffles(batches[..at], old batches, drawn())
 
