@@ -117,8 +117,8 @@ value, and takes under half a second for a million.
 - It keeps its writer's own wait and minimum, and gets the terms of its new categories.
 - **A correction never cuts a wait short.** If terms give the new categories below that step longer
   waits than the value took to get there, it makes up the difference first. So if Payroll's wait is
-  10 days, a value that has waited for 4 goes back down to Payroll for the other 6. If
-  it's 4 days, that value stays one step up, in Finance, but its wait there starts afresh.
+  10 days, a value that has waited for 4 goes back down to Payroll for the other 6. If it's 4 days,
+  that value stays one step up, in Finance, but its wait there starts afresh.
 
 **Correcting back isn't an undo.** It's a new correction, which starts from wherever the first left
 each value. So a slip can cost a value its place, even if you correct it straight back:
@@ -264,7 +264,8 @@ Accepting converts nothing and checks nothing. It only takes your word.
   but that leaves out the values. It's all that's asked for if `Pay` only gains a field that has a
   default.
 - **`Pay:same` and `State:same` are safe** if each `Pay` was saved, and will be read, in a marked
-  outermost record, a bare pool or a server's store.
+  outermost record, a bare pool or a server's store. A plain record that you've mended as below
+  counts as marked.
 - **They aren't safe** if any is saved or read in a plain record, or in a list of values by
   themselves. The upgrade isn't run there, and 3 dollars comes out as 3 cents, with no error.
 - Don't accept with `:lost` here. That says that nothing has to read your old saves.
