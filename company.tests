@@ -1,9 +1,5 @@
 import random
-
-const search: List<Text> = ["Search", "Engineering", "Acme"]
-const mobile: List<Text> = ["Mobile", "Engineering", "Acme"]
-
-fn at(time: Duration) -> Moment { Moment.epoch() + time }
+import ./tests/helpers { at, engineering, mobile, search }
 
 fn hourly(min_contributors: Quorum) -> Pool<Text> {
   Pool<Text>.new(Policy { min_contributors, wait: 10h, interval: 1h })
@@ -133,7 +129,7 @@ test "company that comes at the very end of the wait keeps the narrow category" 
 test "a full department doesn't sweep up a value that's still waiting in its team" {
   var pool = hourly(2)
   pool.submit("a", "ann", search, at(5m))
-  for name in ["dee", "eve"] { pool.submit("x", name, ["Engineering", "Acme"], at(5m)) }
+  for name in ["dee", "eve"] { pool.submit("x", name, engineering, at(5m)) }
   expect run(edit pool, 1h) == ["Engineering/Acme: x x"]
   expect pool.held_count() == 1
 }
@@ -162,7 +158,7 @@ test "a submission's own wait replaces the policy's, and is rounded up to whole 
   var pool = hourly(2)
   (wait, released_in) = each((1us, 3), (1h, 3), (61m, 4), (20h, 22))
   pool.submit("a", "ann", search, at(5m), wait)
-  pool.submit("d", "dee", ["Engineering", "Acme"], at(5m), 100h)
+  pool.submit("d", "dee", engineering, at(5m), 100h)
   for hour in 1..released_in { expect run(edit pool, hour * 1h) == [] }
   expect run(edit pool, released_in * 1h) == ["Engineering/Acme: a d"]
 }

@@ -1,16 +1,12 @@
 import sim
 import tasks
+import ../tests/helpers { Digits }
 
 test "the 24 ways to draw give all 24 orders of four items" {
   var orders = Set<List<Int>>()
   for way in 0..24 {
-    var items: List<Int> = [1, 2, 3, 4], draws = way
-    shuffle(edit items, n => {
-      draw = draws % n
-      draws /= n
-      draw
-    })
-
+    var items: List<Int> = [1, 2, 3, 4], digits = Digits { way }
+    shuffle(edit items, n => digits.below(n))
     orders.add(items)
   }
 

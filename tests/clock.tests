@@ -1,10 +1,11 @@
 // Runs README.md's loop on the simulated clock.
 
 import clock { FakeClock }
-import company { Policy, Pool }
+import company { Pool }
+import ./helpers { day, new_pool }
 
 fn feedback_box() -> Pool<Text> {
-  var pool = Pool<Text>.new(Policy { min_contributors: 2, wait: 72h, interval: 24h })
+  var pool = new_pool()
   for (name, team) in [("ann", "Search"), ("bob", "Search"), ("cat", "Legal"), ("dee", "Sales")] {
     pool.submit("a comment", name, [team, "Acme"], Clock.now())
   }
@@ -43,8 +44,8 @@ test "each round runs on time, and one that was missed runs when the program sta
 test "a clock that's decades ahead for a while delays no round" with Clock = FakeClock.new() {
   pool = feedback_box()
   midnight = pool.next_round(Clock.now())
-  Clock.jump_after(30m, 20_000 * 24h)
-  Clock.jump_after(2h, -20_000 * 24h)
+  Clock.jump_after(30m, 20_000 * day)
+  Clock.jump_after(2h, -20_000 * day)
   expect run_loop(pool, midnight)
     == [("refused", 0s), ("refused", 0s), ("Search", 0s), ("Acme", 96h)]
 }

@@ -2,21 +2,20 @@
 
 import bytes
 import company { EmptyPath, Pool, Terms }
-import ./days {
-  Correct, Write, acme, day, finance, legal, outcome, payroll, policy, restarted, search, submit,
+import ./days { Correct, Write, outcome, submit }
+import ./helpers {
+  acme, day, engineering, finance, legal, midnight, new_pool, payroll, pool_with, restarted, search,
 }
 
 const ann = Write { who: "ann", path: search }
 
-fn box(terms: [Terms] = []) -> Pool<Text> { Pool<Text>.with_terms(policy, terms) }
-
 fn move_ann(right: [Text], on: Int) -> Correct { Correct { who: "ann", wrong: search, right, on } }
 
 // The pool in the evening of a day.
-fn box_after(writes: [Write], last_day: Int) -> Pool<Text> {
-  var pool = box()
+fn pool_after(writes: [Write], last_day: Int) -> Pool<Text> {
+  var pool = new_pool()
   for today in 0..=last_day {
-    if today > 0 { _ = pool.release(Moment.epoch() + today * day, _ => 0) }
+    if today > 0 { _ = pool.release(midnight(today), _ => 0) }
     for write in writes.filter(write => write.on == today) { submit(edit pool, write) }
   }
 
@@ -25,26 +24,26 @@ fn box_after(writes: [Write], last_day: Int) -> Pool<Text> {
 
 test "a corrected value is released with its right team, and not until the next round" {
   writes = [ann, Write { who: "bob", path: payroll }, Write { who: "cat", path: search, on: 2 }]
-  expect outcome(box(), writes, [move_ann(payroll, on: 2)])
+  expect outcome(new_pool(), writes, [move_ann(payroll, on: 2)])
     == ["day 3, Payroll/Finance/Acme: ann bob", "day 12, 1 discarded"]
 
-  var pool = box_after(writes, last_day: 2)
+  var pool = pool_after(writes, last_day: 2)
   expect pool.correct_path("ann", search, payroll) == 1
   if each(false, true) { pool = restarted(pool) }
-  expect pool.release(Moment.epoch() + 2 * day + 20h, _ => 0) == [] and pool.held_count() == 3
+  expect pool.release(midnight(2) + 20h, _ => 0) == [] and pool.held_count() == 3
 }
 
 test "a corrected value stays as many steps up, and its wait runs on" {
   corrections = [move_ann(payroll, on: 5)]
-  expect outcome(box(), [ann, Write { who: "bob", path: finance, on: 5 }], corrections)
+  expect outcome(new_pool(), [ann, Write { who: "bob", path: finance, on: 5 }], corrections)
     == ["day 6, Finance/Acme: ann bob"]
-  expect outcome(box(), [ann], corrections) == ["day 10, 1 discarded"]
+  expect outcome(new_pool(), [ann], corrections) == ["day 10, 1 discarded"]
 }
 
 test "it goes to the last category of a path that's too short" {
   corrections = [move_ann(legal, on: 8)]
-  expect outcome(box(), [ann], corrections) == ["day 10, 1 discarded"]
-  expect outcome(box(), [ann, Write { who: "bob", path: acme, on: 8 }], corrections)
+  expect outcome(new_pool(), [ann], corrections) == ["day 10, 1 discarded"]
+  expect outcome(new_pool(), [ann, Write { who: "bob", path: acme, on: 8 }], corrections)
     == ["day 9, Acme: ann bob"]
 }
 
@@ -57,12 +56,12 @@ test "a correction takes every value on the wrong path, and isn't remembered" {
     Write { who: "bob", says: "b", path: payroll, on: 1 },
   ]
   corrections = [2, 0].map(matches => Correct { ..move_ann(payroll, on: 0), matches })
-  expect outcome(box(), writes, corrections)
+  expect outcome(new_pool(), writes, corrections)
     == ["day 2, Payroll/Finance/Acme: a1 a2 b", "day 7, 1 discarded", "day 11, 1 discarded"]
 }
 
 test "a corrected value keeps its writer's minimum and wait" {
-  pool = box([Terms { category: legal, min_contributors: 3 }])
+  pool = pool_with([Terms { category: legal, min_contributors: 3 }])
   corrections = [move_ann(legal, on: 1)]
   writes = [
     Write { ..ann, minimum: 4 },
@@ -75,11 +74,11 @@ test "a corrected value keeps its writer's minimum and wait" {
 }
 
 test "a correction that matches nothing, is refused or gives the same path changes nothing" {
-  var pool = box_after([ann], last_day: 5)
+  var pool = pool_after([ann], last_day: 5)
   saved = bytes.encode(pool)
   match each(0..5) {
     0 => expect pool.correct_path("bob", search, payroll) == 0
-    1 => expect pool.correct_path("ann", ["Engineering", "Acme"], finance) == 0
+    1 => expect pool.correct_path("ann", engineering, finance) == 0
     2 => expect pool.correct_path("ann", [], finance) == 0
     3 => expect pool.correct_path(each("ann", "bob"), search, []) fails EmptyPath {}
     else => expect pool.correct_path("ann", search, search) == 1
@@ -90,17 +89,17 @@ test "a correction that matches nothing, is refused or gives the same path chang
 
 test "the new category's wait applies, and one that's already over leaves a last try" {
   corrections = [move_ann(payroll, on: 5)]
-  expect outcome(box([Terms { category: finance, wait: 10 * day }]), [ann], corrections)
+  expect outcome(pool_with([Terms { category: finance, wait: 10 * day }]), [ann], corrections)
     == ["day 17, 1 discarded"]
 
-  hasty = box([Terms { category: finance, wait: day }])
+  hasty = pool_with([Terms { category: finance, wait: day }])
   expect outcome(hasty, [ann], corrections) == ["day 9, 1 discarded"]
   expect outcome(hasty, [ann, Write { who: "bob", path: finance, on: 5 }], corrections)
     == ["day 6, Finance/Acme: ann bob"]
 }
 
 test "a correction doesn't cut short a longer wait in a narrower category" {
-  pool = box([Terms { category: payroll, wait: 10 * day }])
+  pool = pool_with([Terms { category: payroll, wait: 10 * day }])
   corrections = [move_ann(payroll, on: 5)]
   bob = Write { who: "bob", path: finance, on: 5, wait: 10 * day }
   expect outcome(pool, [ann, bob], corrections) == ["day 12, Finance/Acme: ann bob"]
@@ -114,7 +113,7 @@ test "a correction doesn't cut short a longer wait in a narrower category" {
 }
 
 test "a value that has had time for the longer wait keeps its step, and no day counts twice" {
-  pool = box([Terms { category: payroll, wait: 4 * day }])
+  pool = pool_with([Terms { category: payroll, wait: 4 * day }])
   corrections = [move_ann(payroll, on: 5)]
   expect outcome(pool, [ann, Write { who: "bob", path: finance, on: 5 }], corrections)
     == ["day 6, Finance/Acme: ann bob"]
@@ -129,13 +128,13 @@ test "correcting back isn't an undo" {
     move_ann(acme, on: 7),
     Correct { who: "ann", wrong: acme, right: search, on: 7 },
   ]
-  expect outcome(box(), ann_and_bob, there_and_back)
+  expect outcome(new_pool(), ann_and_bob, there_and_back)
     == ["day 11, 1 discarded", "day 16, 1 discarded"]
-  expect outcome(box(), ann_and_bob) == ["day 8, Acme: ann bob"]
+  expect outcome(new_pool(), ann_and_bob) == ["day 8, Acme: ann bob"]
 }
 
 test "nor is it by way of a path with longer waits" {
-  pool = box([Terms { category: payroll, wait: 10 * day }])
+  pool = pool_with([Terms { category: payroll, wait: 10 * day }])
   back = Correct { who: "ann", wrong: payroll, right: search, on: 7 }
   expect outcome(pool, ann_and_bob, [move_ann(payroll, on: 7), back])
     == ["day 11, 1 discarded", "day 14, 1 discarded"]
@@ -149,13 +148,13 @@ test "correcting back also takes the writer's values that were on the other path
     Write { who: "bob", path: search, on: 1 },
   ]
   back = Correct { who: "ann", wrong: payroll, right: search, on: 1, matches: 2 }
-  expect outcome(box(), writes, [move_ann(payroll, on: 1), back])
+  expect outcome(new_pool(), writes, [move_ann(payroll, on: 1), back])
     == ["day 2, Search/Engineering/Acme: a2 ann bob"]
 }
 
 test "a correction that's tried on a copy only counts if it's confirmed" {
   is_confirmed = each(false, true)
-  var pool = box_after(ann_and_bob, last_day: 7)
+  var pool = pool_after(ann_and_bob, last_day: 7)
   var trial = copy pool
   expect trial.correct_path("ann", search, ["Other firm"]) == 1
   if is_confirmed { pool = trial }

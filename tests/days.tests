@@ -1,16 +1,7 @@
 // Plays a few people's writing through daily rounds, and says what happened on each day.
 
-import bytes
-import company { Period, Policy, Pool, Quorum }
-
-pub const day = 24h
-pub const policy = Policy { min_contributors: 2, wait: 3 * day, interval: day }
-
-pub const acme: List<Text> = ["Acme"]
-pub const legal: List<Text> = ["Legal", "Acme"]
-pub const finance: List<Text> = ["Finance", "Acme"]
-pub const payroll: List<Text> = ["Payroll", "Finance", "Acme"]
-pub const search: List<Text> = ["Search", "Engineering", "Acme"]
+import company { Period, Pool, Quorum }
+import ./helpers { midnight, noon, restarted }
 
 // A submission at noon on a day. Its value is the writer's name, unless it says something else.
 pub data Write {
@@ -26,8 +17,8 @@ pub data Write {
 pub data Correct { who: Text, wrong: List<Text>, right: List<Text>, on: Int, matches: Int = 1 }
 
 pub fn submit(edit pool: Pool<Text>, write: Write) {
-  noon = Moment.epoch() + write.on * day + 12h
-  pool.submit(write.says else write.who, write.who, write.path, noon, write.wait, write.minimum)
+  Write { who, path, on, says, wait, minimum } = write
+  pool.submit(says else who, who, path, noon(on), wait, minimum)
 }
 
 // Gives each batch and discard, which have to be the same if the pool is saved and restored after
@@ -64,7 +55,7 @@ fn play(
     }
 
     discarded_before = pool.discarded_count
-    for batch in pool.release(Moment.epoch() + today * day, _ => 0) {
+    for batch in pool.release(midnight(today), _ => 0) {
       events.push("day {today}, {batch.category.join("/")}: {batch.values.sorted().join(" ")}")
     }
 
@@ -75,8 +66,4 @@ fn play(
 
   expect pool.held_count() == 0
   events
-}
-
-pub fn restarted(pool: Pool<Text>) -> Pool<Text> {
-  bytes.try_decode<Pool<Text>>(bytes.encode(pool)) else panic("a sound pool was refused")
 }

@@ -3,27 +3,24 @@
 import bytes
 import codec
 import company { GapTooLong, Pool, Terms }
-import ./days {
-  Correct, Write, acme, day, finance, legal, outcome, payroll, policy, restarted, search, submit,
+import ./days { Correct, Write, outcome, submit }
+import ./helpers {
+  acme, day, finance, legal, midnight, new_pool, payroll, pool_with, restarted, search,
 }
 
 // Hers is dated day 0.
 const ann = Write { who: "ann", path: legal }
 const bob = Write { who: "bob", path: acme, on: 20_001 }
 
-fn box() -> Pool<Text> { Pool<Text>.new(policy) }
-
-fn midnight(today: Int) -> Moment { Moment.epoch() + today * day }
-
 test "a value that's dated long before a pool's first round has its whole wait" {
-  expect outcome(box(), [ann, bob], first_day: 20_001) == ["day 20005, Acme: ann bob"]
-  expect outcome(box(), [ann, Write { ..bob, path: legal }], first_day: 20_001)
+  expect outcome(new_pool(), [ann, bob], first_day: 20_001) == ["day 20005, Acme: ann bob"]
+  expect outcome(new_pool(), [ann, Write { ..bob, path: legal }], first_day: 20_001)
     == ["day 20002, Legal/Acme: ann bob"]
 }
 
 test "so does one that comes after a round that was dated too early" {
   restarts = each(false, true)
-  var pool = box()
+  var pool = new_pool()
   expect pool.release(midnight(0), _ => 0) == []
   if restarts { pool = restarted(pool) }
   submit(edit pool, ann)
@@ -37,14 +34,14 @@ test "so does one that comes after a round that was dated too early" {
 
 test "a value can be released in its first round, but isn't discarded in it" {
   early = Write { ..ann, path: acme }
-  expect outcome(box(), [early], first_day: 20_001) == ["day 20004, 1 discarded"]
-  expect outcome(box(), [early, Write { ..bob, on: 0 }], first_day: 20_001)
+  expect outcome(new_pool(), [early], first_day: 20_001) == ["day 20004, 1 discarded"]
+  expect outcome(new_pool(), [early, Write { ..bob, on: 0 }], first_day: 20_001)
     == ["day 20001, Acme: ann bob"]
 }
 
 test "an outage only counts toward the wait of a value that has had a round" {
   restarts = each(false, true)
-  var pool = box()
+  var pool = new_pool()
   submit(edit pool, Write { ..ann, path: acme })
   if restarts { pool = restarted(pool) }
   expect pool.release(midnight(1), _ => 0) == []
@@ -54,7 +51,7 @@ test "an outage only counts toward the wait of a value that has had a round" {
 }
 
 test "time before its first round counts for nothing in a correction" {
-  pool = Pool<Text>.with_terms(policy, [Terms { category: payroll, wait: 10 * day }])
+  pool = pool_with([Terms { category: payroll, wait: 10 * day }])
   writes = [Write { ..ann, path: search }, Write { ..bob, path: finance, on: 20_008 }]
   corrections = [Correct { who: "ann", wrong: search, right: payroll, on: each(0, 20_005) }]
   expect outcome(pool, writes, corrections, first_day: 20_001)

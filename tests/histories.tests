@@ -1,9 +1,9 @@
 // Generates histories, and runs them through the package's public calls. Times here are in minutes,
 // and each value is the position of its submission, so that a test can trace it.
 
-import bytes
 import company { Batch, GapTooLong, Policy, Pool, Quorum, Terms }
 import random
+import ./helpers { at, restarted }
 
 const paths: List<List<Text>> = [
   ["Search", "Engineering", "Acme"],
@@ -55,9 +55,7 @@ pub data Call {
   discarded: Int,
 }
 
-pub const day = 24 * 60
-
-pub fn at(minutes: Int) -> Moment { Moment.epoch() + minutes * 1m }
+pub const minutes_per_day = 24 * 60
 
 // The clock mostly creeps forward, but sometimes leaps ahead or steps back. Now and then there's
 // an outage of about 90 days, or one call with a date that's decades ahead.
@@ -68,7 +66,7 @@ pub fn History.new(seed: Int) -> History {
   var submissions = List<Submission>(), steps = List<Step>(), time = -40
   for _ in 0..80 {
     time += if rng.chance(0.1) { rng.between(-15, 40) } else { rng.below(3) }
-    if rng.chance(0.03) { time += 90 * day + rng.between(-10, 5) }
+    if rng.chance(0.03) { time += 90 * minutes_per_day + rng.between(-10, 5) }
     if rng.chance(0.5) {
       (contributor, path) = ("{rng.below(5)}", paths[rng.below(paths.size)])
       own_wait = if rng.chance(0.3) { some(rng.between(1, 25)) } else { none }
@@ -76,9 +74,9 @@ pub fn History.new(seed: Int) -> History {
       steps.push(:submit(submissions.size))
       submissions.push(Submission { contributor, path, arrived: time, own_wait, own_minimum })
     } else if rng.chance(0.03) {
-      steps.push(:release(time + 20_000 * day, none))
+      steps.push(:release(time + 20_000 * minutes_per_day, none))
     } else {
-      limits = [none, none, some(rng.between(-2, 40)), some(1000 * day)]
+      limits = [none, none, some(rng.between(-2, 40)), some(1000 * minutes_per_day)]
       steps.push(:release(time, limits[rng.below(limits.size)]))
     }
   }
@@ -156,7 +154,7 @@ pub fn History.play(self) -> List<Call> {
           id,
           contributor,
           path,
-          at(arrived),
+          at(arrived * 1m),
           own_wait.map(minutes => minutes * 1m),
           own_minimum,
         )
@@ -185,10 +183,7 @@ pub fn History.play(self) -> List<Call> {
           discarded,
         })
       }
-      :restart => {
-        pool =
-          bytes.try_decode<Pool<Int>>(bytes.encode(pool)) else panic("a sound pool was refused")
-      }
+      :restart => pool = restarted(pool)
     }
   }
 
@@ -209,8 +204,9 @@ fn release_noting_draws(
   edit rng: random.Rng,
   edit draws: List<Draw>,
 ) -> List<Batch<Int>> {
-  limit = max_gap else return pool.release(at(time), below => draw(below, edit rng, edit draws))
-  pool.release(at(time), below => draw(below, edit rng, edit draws), limit * 1m)
+  now = at(time * 1m)
+  limit = max_gap else return pool.release(now, below => draw(below, edit rng, edit draws))
+  pool.release(now, below => draw(below, edit rng, edit draws), limit * 1m)
 }
 
 fn draw(below: Int, edit rng: random.Rng, edit draws: List<Draw>) -> Int {

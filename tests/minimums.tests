@@ -1,8 +1,9 @@
 // A writer's own minimum, in pools with no terms.
 
-import company { Pool, Quorum }
+import company { Quorum }
 import random
-import ./days { Write, acme, day, legal, outcome, policy, submit }
+import ./days { Write, outcome, submit }
+import ./helpers { acme, day, legal, midnight, new_pool, policy }
 
 test "a value that's left out of a batch carries on, and takes its minimum up its path" {
   writes = [
@@ -13,14 +14,14 @@ test "a value that's left out of a batch carries on, and takes its minimum up it
     Write { who: "eve", path: acme, on: 4 },
     Write { who: "fay", path: acme, on: 4 },
   ]
-  expect outcome(Pool<Text>.new(policy), writes)
+  expect outcome(new_pool(), writes)
     == ["day 4, Legal/Acme: bob cat", "day 5, Acme: ann dan eve fay"]
-  expect outcome(Pool<Text>.new(policy), writes[..5])
+  expect outcome(new_pool(), writes[..5])
     == ["day 4, Legal/Acme: bob cat", "day 5, Acme: dan eve", "day 7, 1 discarded"]
 }
 
 test "a value that's left out is nobody's company, and one more writer can complete them all" {
-  expect outcome(Pool<Text>.new(policy), [
+  expect outcome(new_pool(), [
     Write { who: "ann", path: acme },
     Write { who: "bob", path: acme, minimum: 3 },
     Write { who: "cat", path: acme, minimum: 4 },
@@ -30,7 +31,7 @@ test "a value that's left out is nobody's company, and one more writer can compl
 }
 
 test "a minimum holds back one value, and not its writer's others" {
-  expect outcome(Pool<Text>.new(policy), [
+  expect outcome(new_pool(), [
     Write { who: "ann", path: acme, says: "a1" },
     Write { who: "ann", path: acme, says: "a2" },
     Write { who: "ann", path: acme, says: "a3", minimum: each(3, Int.max_value()) },
@@ -40,11 +41,11 @@ test "a minimum holds back one value, and not its writer's others" {
 
 test "a minimum can come with a wait, and doesn't lower the policy's" {
   alone = Write { who: "ann", path: legal, wait: day, minimum: 1 }
-  expect outcome(Pool<Text>.new(policy), [alone]) == ["day 3, 1 discarded"]
+  expect outcome(new_pool(), [alone]) == ["day 3, 1 discarded"]
 }
 
 test "a batch is the same whoever asked for more, and whoever was left out" (seed: Int) {
-  var plain = Pool<Text>.new(policy), asking = Pool<Text>.new(policy), rng = random.new(seed)
+  var plain = new_pool(), asking = new_pool(), rng = random.new(seed)
   for who in ["ann", "bob", "cat", "dan", "eve"] {
     submit(edit plain, Write { who, path: acme })
     submit(edit asking, Write { who, path: acme, minimum: rng.between(1, 5) })
@@ -54,9 +55,9 @@ test "a batch is the same whoever asked for more, and whoever was left out" (see
   }
 
   var same_rng = copy rng
-  batches = plain.release(Moment.epoch() + day, n => rng.below(n))
+  batches = plain.release(midnight(1), n => rng.below(n))
   expect batches.size == 1
-  expect asking.release(Moment.epoch() + day, n => same_rng.below(n)) == batches
+  expect asking.release(midnight(1), n => same_rng.below(n)) == batches
 }
 
 fn is_enough(group: [Write]) -> Bool {
@@ -65,7 +66,7 @@ fn is_enough(group: [Write]) -> Bool {
 }
 
 test "a batch is enough for its values, and has every group that would be" (seed: Int) {
-  var pool = Pool<Text>.new(policy), rng = random.new(seed)
+  var pool = new_pool(), rng = random.new(seed)
   writes = List.filled_by(rng.between(0, 8), id => Write {
     who: "{rng.below(6)}",
     path: acme,
@@ -74,7 +75,7 @@ test "a batch is enough for its values, and has every group that would be" (seed
   })
 
   for write in writes { submit(edit pool, write) }
-  values = pool.release(Moment.epoch() + day, _ => 0).flat_map(batch => batch.values)
+  values = pool.release(midnight(1), _ => 0).flat_map(batch => batch.values)
   released = writes.filter(write => values.any(value => write.says == value))
   expect is_enough(released) and released.size == values.size
 

@@ -1,7 +1,8 @@
 // Checks generated histories against the spec's promises, and against a plain model.
 
 import company { Batch, GapTooLong }
-import ./histories { Correction, Draw, History, Submission, at, day }
+import ./helpers { at }
+import ./histories { Correction, Draw, History, Submission, minutes_per_day }
 
 // These are the spec's promises, judged from what went in and what came out, with no model.
 test "no history exposes anyone" (seed: Int) {
@@ -31,15 +32,15 @@ test "no history exposes anyone" (seed: Int) {
       people = Set.of(sources.map(source => source.contributor)).size
       expect people >= history.needed
       expect batch.released_at.micros() % (history.interval * 60_000_000) == 0
-      expect batch.released_at <= at(call.time)
+      expect batch.released_at <= at(call.time * 1m)
       for id in batch.values {
         source = corrected[id]
         moves = source.path.size - batch.category.size
         expect source.path[moves..] == batch.category
         expect people >= history.need_of(id, batch.category)
         waits = List.filled_by(moves, level => history.wait_of(id, source.path[level..]))
-        expect batch.released_at > at(source.arrived + waits.sum())
-        expect batch.released_at >= at(first_rounds[id] + waits.sum())
+        expect batch.released_at > at((source.arrived + waits.sum()) * 1m)
+        expect batch.released_at >= at((first_rounds[id] + waits.sum()) * 1m)
         expect released.add(id)
       }
     }
@@ -81,9 +82,10 @@ test "the pool agrees with a plain model" (seed: Int) {
     expect call.match_counts == match_counts
     var round = call.time
     while round % history.interval != 0 { round -= 1 }
-    limit = max(call.max_gap else (90 * day), 2 * history.interval)
+    limit = max(call.max_gap else (90 * minutes_per_day), 2 * history.interval)
     if last_round != never_run and round - last_round > limit {
-      expect call.refusal == GapTooLong { last_round: at(last_round), due_round: at(round) }
+      expect call.refusal
+        == GapTooLong { last_round: at(last_round * 1m), due_round: at(round * 1m) }
       expect call.draws.is_empty() and call.held == waiters.size
       continue
     }
@@ -146,7 +148,7 @@ fn model_round(edit waiters: List<Waiter>, history: History, round: Int) -> List
     values = model_group(present, history).map(waiter => waiter.id)
     if values.is_empty() { continue }
     waiters.retain(waiter => not values.has(waiter.id))
-    batches.push(Batch<Int> { category, released_at: at(round), values })
+    batches.push(Batch<Int> { category, released_at: at(round * 1m), values })
   }
 
   for edit waiter in waiters {

@@ -3,15 +3,14 @@
 
 import company { Policy, Pool }
 import random
-
-const first_round = Moment.epoch() + 1h
+import ./helpers { Digits, at }
 
 // A full team of each size. Three people take turns, so the larger teams have repeats.
 fn teams_of(sizes: [Int]) -> Pool<Int> {
   var pool = Pool<Int>.new(Policy { min_contributors: 2, wait: 10h, interval: 1h })
   for team, size in sizes {
     for position in 0..size {
-      pool.submit(position, "{position % 3}", ["team {team}"], Moment.epoch())
+      pool.submit(position, "{position % 3}", ["team {team}"], at(0s))
     }
   }
 
@@ -19,7 +18,7 @@ fn teams_of(sizes: [Int]) -> Pool<Int> {
 }
 
 fn orders_from(take pool: Pool<Int>, random_below: fn(Int) -> Int) -> List<List<Int>> {
-  pool.release(first_round, random_below).map(batch => batch.values)
+  pool.release(at(1h), random_below).map(batch => batch.values)
 }
 
 // Each has the sizes of a round's batches, and how many ways there are to order them all.
@@ -38,15 +37,9 @@ test "each way to draw gives a round's batches a different order" {
   pool = teams_of(sizes)
   var orders = Set<List<List<Int>>>()
   for way in 0..ways {
-    // The draws are the digits of `way`.
-    var place = 1
-    orders.add(orders_from(pool, n => {
-      draw = way / place % n
-      place *= n
-      draw
-    }))
-
-    expect place == ways
+    var digits = Digits { way }
+    orders.add(orders_from(pool, n => digits.below(n)))
+    expect digits.way_count == ways
   }
 
   expect orders.size == ways

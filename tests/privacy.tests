@@ -3,7 +3,8 @@
 
 import company { Batch, Policy, Pool }
 import random
-import ./histories { Call, History, at }
+import ./helpers { Digits, at }
+import ./histories { Call, History }
 
 // These are all different people, though a careless comparison would take some for one.
 const aliases: List<Text> = ["", "ann", "Ann", "ann ", "anne", "zoë", "0", "00"]
@@ -72,20 +73,15 @@ test "however four values arrive, each order comes from exactly one way to draw"
   var to_come: List<(Text, Text)> = [("a1", "ann"), ("a2", "ann"), ("b", "bob"), ("c", "cat")]
   for minute, pick in [each(0..4), each(0..3), each(0..2), 0] {
     (value, contributor) = to_come.remove(pick)
-    pool.submit(value, contributor, ["team of {contributor}", "Acme"], at(minute))
+    pool.submit(value, contributor, ["team of {contributor}", "Acme"], at(minute * 1m))
   }
 
-  for minute in [60, 120] { expect pool.release(at(minute), _ => 0) == [] }
+  for time in [1h, 2h] { expect pool.release(at(time), _ => 0) == [] }
   var orders = Set<List<Text>>()
   for way in 0..24 {
-    var same_pool = copy pool, place = 1
-    batches = same_pool.release(at(180), n => {
-      draw = way / place % n
-      place *= n
-      draw
-    })
-
-    expect place == 24 and orders.add(batches[0].values)
+    var same_pool = copy pool, digits = Digits { way }
+    batches = same_pool.release(at(3h), n => digits.below(n))
+    expect digits.way_count == 24 and orders.add(batches[0].values)
   }
 }
 

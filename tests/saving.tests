@@ -2,12 +2,11 @@ import bytes { Bytes }
 import codec
 import company { Batch, Policy, Pool, Terms }
 import random
-import ./days { Write, acme, day, legal, outcome }
+import ./days { Write, outcome }
+import ./helpers { acme, at, day, legal, midnight, noon, policy, pool_with, restarted }
 import ./histories { History, Step }
 
 data Answer is Bytes { stars: Int, comment: Text }
-
-fn at(time: Duration) -> Moment { Moment.epoch() + time }
 
 // Ann's answer has moved up to Acme, and Bob's is still in Sales.
 fn small_pool() -> Pool<Answer> {
@@ -19,7 +18,7 @@ fn small_pool() -> Pool<Answer> {
 }
 
 test "a restored pool carries on with its waits where they were" {
-  var pool = try bytes.try_decode<Pool<Answer>>(bytes.encode(small_pool()))
+  var pool = restarted(small_pool())
   expect pool.next_round(at(0s)) == at(4h)
   expect pool.release(at(4h), _ => 0) == []
   batches = pool.release(at(5h), _ => 0)
@@ -47,7 +46,7 @@ data Form is Bytes { ratings: Map<Text, Int>, remark: Text?, photo: List<u8> }
 test "values of a user's own type come back from a save as they went in" (forms: List<Form>) {
   var pool = Pool<Form>.new(Policy { min_contributors: 1, wait: 1h, interval: 1h })
   for form in forms { pool.submit(form, "ann", ["Acme"], at(5m)) }
-  var restored = try bytes.try_decode<Pool<Form>>(bytes.encode(pool))
+  var restored = restarted(pool)
   expect restored.release(at(1h), _ => 0) == pool.release(at(1h), _ => 0)
 }
 
@@ -116,7 +115,7 @@ const saved_before_terms = """
 test "a pool that was saved before there were terms carries on" {
   saved = try codec.from_hex(saved_before_terms.replace("\n", ""))
   pool = try bytes.try_decode<Pool<Text>>(saved)
-  expect pool.policy == days.policy and pool.terms == []
+  expect pool.policy == policy and pool.terms == []
   expect outcome(pool, [Write { who: "bob", path: acme, on: 3 }]) == ["day 5, Acme: ann bob"]
 }
 
@@ -195,15 +194,15 @@ test "a damaged pool is refused, or keeps its contributors and their waits" {
 
 // How many of Legal's values are released on a day, if that many others join Ann's the day before.
 fn released_with(take pool: Pool<Text>, others: Int, today: Int) -> Int {
-  for earlier in [1, today - 1] { _ = pool.release(at(earlier * day), _ => 0) }
-  for other in 0..others { pool.submit("", "{other}", legal, at((today - 1) * day)) }
-  pool.release(at(today * day), _ => 0).sum(batch => batch.values.size)
+  for earlier in [1, today - 1] { _ = pool.release(midnight(earlier), _ => 0) }
+  for other in 0..others { pool.submit("", "{other}", legal, midnight(today - 1)) }
+  pool.release(midnight(today), _ => 0).sum(batch => batch.values.size)
 }
 
 test "a damaged pool is refused, or keeps its terms and its writer's minimum" {
   terms: List<Terms> = [Terms { category: legal, wait: 5 * day, min_contributors: 3 }]
-  var sound = Pool<Text>.with_terms(days.policy, terms)
-  sound.submit("a", "ann", legal, at(12h), min_contributors: 4)
+  var sound = pool_with(terms)
+  sound.submit("a", "ann", legal, noon(0), min_contributors: 4)
   saved = bytes.encode(sound)
   expect bytes.try_decode<Pool<Text>>(saved) is not none
   for position in 0..saved.size {
@@ -211,7 +210,7 @@ test "a damaged pool is refused, or keeps its terms and its writer's minimum" {
     for byte in 0..256 {
       damaged[position] = u8(byte)
       pool = bytes.try_decode<Pool<Text>>(damaged) else continue
-      expect pool.policy == days.policy and pool.terms == terms
+      expect pool.policy == policy and pool.terms == terms
       expect released_with(pool, others: 2, today: 6) == 0
       expect released_with(pool, others: 3, today: 6) == 4
       expect released_with(pool, others: 3, today: 7) == 3
@@ -225,7 +224,7 @@ SaveWithoutTerms is Bytes { removed = ["terms"] }
 
 test "a save that has lost its terms doesn't pass for one from before there were any" {
   terms: List<Terms> = each([], [Terms { category: legal, min_contributors: 3 }])
-  saved = bytes.encode(Pool<Text>.with_terms(days.policy, terms))
+  saved = bytes.encode(pool_with(terms))
   stripped = bytes.encode(try bytes.try_decode<SaveWithoutTerms>(saved))
   expect (bytes.try_decode<Pool<Text>>(stripped) is not none) == terms.is_empty()
 }
@@ -256,12 +255,12 @@ data BareSave { rest: bytes.Unknown }
 BareSave is Bytes { removed = ["crc"] }
 
 test "any pool is restored with its own checksum, and never with another or none" (
-  policy: Policy,
+  any_policy: Policy,
   submissions: List<(Answer, Text, Moment)>,
   round: Moment?,
   other_crc: u32,
 ) {
-  var pool = Pool<Answer>.new(policy)
+  var pool = Pool<Answer>.new(any_policy)
   for (answer, name, time) in submissions { pool.submit(answer, name, ["Legal", "Acme"], time) }
   if round is some(now) { _ = pool.release(now, _ => 0) }
   saved = bytes.encode(pool)

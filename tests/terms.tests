@@ -1,13 +1,10 @@
 // A category's own wait and minimum.
 
 import company { BadTerms, Pool, Terms }
-import ./days { Write, acme, day, legal, outcome, policy, restarted }
-
-const engineering: List<Text> = ["Engineering", "Acme"]
-const search: List<Text> = ["Search", "Engineering", "Acme"]
-const patents: List<Text> = ["Patents", "Legal", "Acme"]
-
-fn pool_with(terms: [Terms]) -> Pool<Text> { Pool<Text>.with_terms(policy, terms) }
+import ./days { Write, outcome }
+import ./helpers {
+  acme, day, engineering, legal, new_pool, patents, policy, pool_with, restarted, search,
+}
 
 fn quiet_box() -> Pool<Text> {
   pool_with([Terms { category: engineering, wait: day }, Terms { category: acme, wait: 30 * day }])
@@ -81,5 +78,5 @@ test "terms are read back in order of category, after a save too" {
   pool = pool_with([other_legal, blank, enough])
   expect pool.terms == [blank, enough, other_legal]
   expect restarted(pool).terms == pool.terms
-  expect Pool<Text>.new(policy).terms == [] and pool_with([]).terms == []
+  expect new_pool().terms == [] and pool_with([]).terms == []
 }

@@ -4,6 +4,7 @@
 import bytes { Bytes }
 import codec
 import company { Batch, Policy, Pool }
+import ./helpers { acme, at }
 
 // The first version was in dollars, and the second is in cents.
 data PayV1 is Bytes { amount: u32 }
@@ -16,14 +17,14 @@ Pay is Bytes {
 
 fn save<T: Owned + Copy + Bytes<bytes.Anywhere>>(values: [T]) -> List<u8> {
   var pool = Pool<T>.new(Policy { min_contributors: 1, wait: 1h, interval: 1h })
-  for value in values { pool.submit(value, "ann", ["Acme"], Moment.epoch()) }
+  for value in values { pool.submit(value, "ann", acme, at(0s)) }
   bytes.encode(pool)
 }
 
 // These draws leave the values in the order that they were submitted.
 fn restore<T: Owned + Copy + Bytes<bytes.Anywhere>>(saved: [u8]) -> List<T>? {
   var pool = try bytes.try_decode<Pool<T>>(saved)
-  pool.release(Moment.epoch() + 1h, n => n - 1).flat_map(batch => batch.values)
+  pool.release(at(1h), n => n - 1).flat_map(batch => batch.values)
 }
 
 test "a value that was saved in dollars is released in cents" {
@@ -55,16 +56,16 @@ State<T: Owned + Copy + Bytes<For>> is Bytes { is_saved = true }
 
 fn save_state<T: Owned + Copy + Bytes<bytes.Anywhere>>(batched: [T], held: [T]) -> List<u8> {
   var pool = Pool<T>.new(Policy { min_contributors: 1, wait: 1h, interval: 1h })
-  for value in batched { pool.submit(value, "bob", ["Acme"], Moment.epoch()) }
-  unpublished = pool.release(Moment.epoch() + 1h, n => n - 1)
-  for value in held { pool.submit(value, "ann", ["Acme"], Moment.epoch() + 1h) }
+  for value in batched { pool.submit(value, "bob", acme, at(0s)) }
+  unpublished = pool.release(at(1h), n => n - 1)
+  for value in held { pool.submit(value, "ann", acme, at(1h)) }
   bytes.encode(State { pool, unpublished })
 }
 
 // Gives the values of the saved batches, and those that the pool then releases.
 fn restore_state<T: Owned + Copy + Bytes<bytes.Anywhere>>(saved: [u8]) -> (List<T>, List<T>)? {
   var state = try bytes.try_decode<State<T>>(saved)
-  released = state.pool.release(Moment.epoch() + 2h, n => n - 1)
+  released = state.pool.release(at(2h), n => n - 1)
   (state.unpublished.flat_map(batch => batch.values), released.flat_map(batch => batch.values))
 }
 
