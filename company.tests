@@ -1,15 +1,12 @@
 import random
-import ./tests/helpers { at, engineering, mobile, search }
+import ./tests/helpers { at, describe, engineering, mobile, search }
 
 fn hourly(min_contributors: Quorum) -> Pool<Text> {
   Pool<Text>.new(Policy { min_contributors, wait: 10h, interval: 1h })
 }
 
-// Releases, and describes each batch as "category: values", with its values sorted.
 fn run(edit pool: Pool<Text>, time: Duration) -> List<Text> {
-  pool
-    .release(at(time), _ => 0)
-    .map(batch => "{batch.category.join("/")}: {batch.values.sorted().join(" ")}")
+  pool.release(at(time), _ => 0).map(batch => describe(batch))
 }
 
 test "a category is released once, when enough contributors are waiting" {

@@ -2,7 +2,7 @@
 
 import bytes
 import company { EmptyPath, Pool, Terms }
-import ./days { Correct, Write, outcome, submit }
+import ./days { Correct, Write, daily_from, outcome, submit }
 import ./helpers {
   acme, day, engineering, finance, legal, midnight, new_pool, payroll, pool_with, restarted, search,
 }
@@ -158,7 +158,7 @@ test "a correction that's tried on a copy only counts if it's confirmed" {
   var trial = copy pool
   expect trial.correct_path("ann", search, ["Other firm"]) == 1
   if is_confirmed { pool = trial }
-  expect outcome(pool, [], first_day: 8)
+  expect outcome(pool, [], releases: daily_from(8))
     == if is_confirmed {
       ["day 10, 1 discarded", "day 11, 1 discarded"]
     } else {

@@ -1,7 +1,7 @@
 // Plays a few people's writing through daily rounds, and says what happened on each day.
 
-import company { Period, Pool, Quorum }
-import ./helpers { midnight, noon, restarted }
+import company { Batch, Period, Pool, Quorum }
+import ./helpers { describe, midnight, noon, restarted }
 
 // A submission at noon on a day. Its value is the writer's name, unless it says something else.
 pub data Write {
@@ -16,54 +16,87 @@ pub data Write {
 // A correction in the evening of a day, and how many values it has to match.
 pub data Correct { who: Text, wrong: List<Text>, right: List<Text>, on: Int, matches: Int = 1 }
 
+// A call to `release` as a day starts.
+pub data Release { on: Int, max_gap: Duration? = none }
+
+// One for each of 40 days, which outlasts the tests' waits.
+pub fn daily_from(first_day: Int) -> List<Release> {
+  List.filled_by(40, days => Release { on: first_day + days })
+}
+
 pub fn submit(edit pool: Pool<Text>, write: Write) {
   Write { who, path, on, says, wait, minimum } = write
   pool.submit(says else who, who, path, noon(on), wait, minimum)
 }
 
-// Gives each batch and discard, which have to be the same if the pool is saved and restored after
-// every call. Rounds are run from `first_day` on, and whatever is dated earlier comes before that.
+// Gives each batch, discard and refusal, which have to be the same if the pool is saved and
+// restored after every call. Each release comes after the writes of earlier days, and then their
+// corrections. The last has to leave the pool empty.
 pub fn outcome(
   pool: Pool<Text>,
   writes: [Write],
   corrections: [Correct] = [],
-  first_day: Int = 1,
+  releases: [Release] = daily_from(1),
 ) -> List<Text> {
-  events = play(pool, writes, corrections, first_day, restarts: false)
-  expect play(pool, writes, corrections, first_day, restarts: true) == events
+  events = play(pool, writes, corrections, releases, restarts: false)
+  expect play(pool, writes, corrections, releases, restarts: true) == events
   events
 }
+
+type Call = write(Write) | correct(Correct) | release(Release)
 
 fn play(
   take pool: Pool<Text>,
   writes: [Write],
   corrections: [Correct],
-  first_day: Int,
+  releases: [Release],
   restarts: Bool,
 ) -> List<Text> {
   var events = List<Text>()
-  for today in first_day..first_day + 40 {
-    for write in writes.filter(write => max(write.on + 1, first_day) == today) {
-      submit(edit pool, write)
-      if restarts { pool = restarted(pool) }
-    }
-
-    for correction in corrections.filter(correction => max(correction.on + 1, first_day) == today) {
-      Correct { who, wrong, right, matches, .. } = correction
-      expect pool.correct_path(who, wrong, right) == matches
-      if restarts { pool = restarted(pool) }
-    }
-
-    discarded_before = pool.discarded_count
-    for batch in pool.release(midnight(today), _ => 0) {
-      events.push("day {today}, {batch.category.join("/")}: {batch.values.sorted().join(" ")}")
+  for call in in_order(writes, corrections, releases) {
+    match call {
+      :write(write) => submit(edit pool, write)
+      :correct(Correct { who, wrong, right, matches, .. }) => {
+        expect pool.correct_path(who, wrong, right) == matches
+      }
+      :release(release) => {
+        for event in events_of(edit pool, release) { events.push("day {release.on}, {event}") }
+      }
     }
 
     if restarts { pool = restarted(pool) }
-    discarded = pool.discarded_count - discarded_before
-    if discarded > 0 { events.push("day {today}, {discarded} discarded") }
   }
 
   expect pool.held_count() == 0
   events
+}
+
+fn in_order(writes: [Write], corrections: [Correct], releases: [Release]) -> List<Call> {
+  var calls = List<Call>(), from = Int.min_value()
+  for release in releases {
+    for write in writes.filter(write => from <= write.on < release.on) { calls.push(:write(write)) }
+    for correction in corrections.filter(correction => from <= correction.on < release.on) {
+      calls.push(:correct(correction))
+    }
+
+    calls.push(:release(release))
+    from = release.on
+  }
+
+  calls
+}
+
+fn events_of(edit pool: Pool<Text>, release: Release) -> List<Text> {
+  discarded_before = pool.discarded_count
+  batches = batches_of(edit pool, release) catch _ { return ["refused"] }
+  var events = batches.map(batch => describe(batch))
+  discarded = pool.discarded_count - discarded_before
+  if discarded > 0 { events.push("{discarded} discarded") }
+  events
+}
+
+fn batches_of(edit pool: Pool<Text>, release: Release) -> List<Batch<Text>> {
+  now = midnight(release.on)
+  max_gap = release.max_gap else return pool.release(now, _ => 0)
+  pool.release(now, _ => 0, max_gap)
 }

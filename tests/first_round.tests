@@ -2,51 +2,41 @@
 
 import bytes
 import codec
-import company { GapTooLong, Pool, Terms }
-import ./days { Correct, Write, outcome, submit }
-import ./helpers {
-  acme, day, finance, legal, midnight, new_pool, payroll, pool_with, restarted, search,
-}
+import company { Pool, Terms }
+import ./days { Correct, Release, Write, daily_from, outcome }
+import ./helpers { acme, day, finance, legal, new_pool, payroll, pool_with, search }
 
 // Hers is dated day 0.
 const ann = Write { who: "ann", path: legal }
 const bob = Write { who: "bob", path: acme, on: 20_001 }
 
 test "a value that's dated long before a pool's first round has its whole wait" {
-  expect outcome(new_pool(), [ann, bob], first_day: 20_001) == ["day 20005, Acme: ann bob"]
-  expect outcome(new_pool(), [ann, Write { ..bob, path: legal }], first_day: 20_001)
+  expect outcome(new_pool(), [ann, bob], releases: daily_from(20_001))
+    == ["day 20005, Acme: ann bob"]
+  expect outcome(new_pool(), [ann, Write { ..bob, path: legal }], releases: daily_from(20_001))
     == ["day 20002, Legal/Acme: ann bob"]
 }
 
 test "so does one that comes after a round that was dated too early" {
-  restarts = each(false, true)
-  var pool = new_pool()
-  expect pool.release(midnight(0), _ => 0) == []
-  if restarts { pool = restarted(pool) }
-  submit(edit pool, ann)
-  if restarts { pool = restarted(pool) }
-  expect pool.release(midnight(20_001), _ => 0) fails GapTooLong { .. }
-  if restarts { pool = restarted(pool) }
-  expect pool.release(midnight(20_001), _ => 0, max_gap: 20_001 * day) == []
-  if restarts { pool = restarted(pool) }
-  expect outcome(pool, [bob], first_day: 20_002) == ["day 20005, Acme: ann bob"]
+  early: List<Release> = [
+    Release { on: 0 },
+    Release { on: 20_001 },
+    Release { on: 20_001, max_gap: 20_001 * day },
+  ]
+  expect outcome(new_pool(), [ann, bob], releases: early + daily_from(20_002))
+    == ["day 20001, refused", "day 20005, Acme: ann bob"]
 }
 
 test "a value can be released in its first round, but isn't discarded in it" {
   early = Write { ..ann, path: acme }
-  expect outcome(new_pool(), [early], first_day: 20_001) == ["day 20004, 1 discarded"]
-  expect outcome(new_pool(), [early, Write { ..bob, on: 0 }], first_day: 20_001)
+  expect outcome(new_pool(), [early], releases: daily_from(20_001)) == ["day 20004, 1 discarded"]
+  expect outcome(new_pool(), [early, Write { ..bob, on: 0 }], releases: daily_from(20_001))
     == ["day 20001, Acme: ann bob"]
 }
 
 test "an outage only counts toward the wait of a value that has had a round" {
-  restarts = each(false, true)
-  var pool = new_pool()
-  submit(edit pool, Write { ..ann, path: acme })
-  if restarts { pool = restarted(pool) }
-  expect pool.release(midnight(1), _ => 0) == []
-  if restarts { pool = restarted(pool) }
-  expect outcome(pool, [Write { ..bob, path: legal, on: 1 }], first_day: 10)
+  writes = [Write { ..ann, path: acme }, Write { ..bob, path: legal, on: 1 }]
+  expect outcome(new_pool(), writes, releases: [Release { on: 1 }] + daily_from(10))
     == ["day 10, 1 discarded", "day 16, 1 discarded"]
 }
 
@@ -54,7 +44,7 @@ test "time before its first round counts for nothing in a correction" {
   pool = pool_with([Terms { category: payroll, wait: 10 * day }])
   writes = [Write { ..ann, path: search }, Write { ..bob, path: finance, on: 20_008 }]
   corrections = [Correct { who: "ann", wrong: search, right: payroll, on: each(0, 20_005) }]
-  expect outcome(pool, writes, corrections, first_day: 20_001)
+  expect outcome(pool, writes, corrections, releases: daily_from(20_001))
     == ["day 20012, Finance/Acme: ann bob"]
 }
 
@@ -70,7 +60,7 @@ const just_after_ann_wrote = """
   """
 
 test "an earlier save's value that has had no round waits from its first" {
-  expect outcome(earlier_save(just_after_ann_wrote), [bob], first_day: 20_001)
+  expect outcome(earlier_save(just_after_ann_wrote), [bob], releases: daily_from(20_001))
     == ["day 20005, Acme: ann bob"]
 }
 
@@ -82,7 +72,7 @@ const just_after_her_first_round = """
   """
 
 test "an earlier save's value that has had a round carries on from where it was" {
-  expect outcome(earlier_save(just_after_her_first_round), [bob], first_day: 20_002)
+  expect outcome(earlier_save(just_after_her_first_round), [bob], releases: daily_from(20_002))
     == ["day 20002, Acme: ann bob"]
 }
 
@@ -94,6 +84,6 @@ const just_before_an_outage = """
   """
 
 test "an earlier save can hold a value of each kind" {
-  expect outcome(earlier_save(just_before_an_outage), [], first_day: 10)
+  expect outcome(earlier_save(just_before_an_outage), [], releases: daily_from(10))
     == ["day 10, 1 discarded", "day 16, 1 discarded"]
 }

@@ -1,7 +1,7 @@
 // The times, paths and pools that the tests share.
 
 import bytes { Bytes }
-import company { Policy, Pool, Terms }
+import company { Batch, Policy, Pool, Terms }
 
 pub const day = 24h
 
@@ -34,6 +34,11 @@ pub fn restored<T: Owned + Copy + Bytes<bytes.Anywhere>>(saved: [u8]) -> Pool<T>
 // The pool after it's saved and restored.
 pub fn restarted<T: Owned + Copy + Bytes<bytes.Anywhere>>(pool: Pool<T>) -> Pool<T> {
   restored<T>(bytes.encode(pool))
+}
+
+// Gives "category: values", with the values sorted.
+pub fn describe(batch: Batch<Text>) -> Text {
+  "{batch.category.join("/")}: {batch.values.sorted().join(" ")}"
 }
 
 // Answers `random_below` with the digits of `way`, so that counting up from 0 tries each way to
