@@ -105,6 +105,12 @@ test "an empty path is refused" {
   var pool = hourly(1)
   expect pool.submit("a", "ann", [], at(5m)) fails EmptyPath {}
   expect pool.held_count() == 0
+  expect "{EmptyPath {}}" == "a path needs at least one category"
+}
+
+test "a minimum and a wait have to be positive" {
+  expect Quorum.of(0) is none and Quorum.of(1) is not none
+  expect Period.of(0s) is none and Period.of(1us) is not none
 }
 
 test "values move up once their wait has passed, and are released in the round after" {

@@ -47,6 +47,13 @@ test "it goes to the last category of a path that's too short" {
     == ["day 9, Acme: ann bob"]
 }
 
+test "it stays as many steps up a path that's longer" {
+  writes = [Write { ..ann, path: legal }, Write { who: "bob", path: engineering, on: 5 }]
+  corrections = [Correct { who: "ann", wrong: legal, right: search, on: 5 }]
+  expect outcome(new_pool(), writes, corrections) == ["day 6, Engineering/Acme: ann bob"]
+  expect outcome(new_pool(), writes[..1], corrections) == ["day 10, 1 discarded"]
+}
+
 test "a correction takes every value on the wrong path, and isn't remembered" {
   writes = [
     Write { ..ann, says: "a1" },
@@ -117,6 +124,14 @@ test "a value that has had time for the longer wait keeps its step, and no day c
   corrections = [move_ann(payroll, on: 5)]
   expect outcome(pool, [ann, Write { who: "bob", path: finance, on: 5 }], corrections)
     == ["day 6, Finance/Acme: ann bob"]
+  expect outcome(pool, [ann], corrections) == ["day 11, 1 discarded"]
+}
+
+test "the waits that it has to make up aren't rounded to whole days" {
+  pool = pool_with([Terms { category: payroll, wait: 84h }, Terms { category: finance, wait: 84h }])
+  corrections = [move_ann(payroll, on: 8)]
+  expect outcome(pool, [ann, Write { who: "bob", path: acme, on: 8 }], corrections)
+    == ["day 9, Acme: ann bob"]
   expect outcome(pool, [ann], corrections) == ["day 11, 1 discarded"]
 }
 

@@ -4,10 +4,12 @@ import company { Batch, Period, Pool, Quorum }
 import ./helpers { describe, midnight, noon, restarted }
 
 // A submission at noon on a day. Its value is the writer's name, unless it says something else.
+// `dated` is the day that the clock gives, if that's wrong.
 pub data Write {
   who: Text,
   path: List<Text>,
   on: Int = 0,
+  dated: Int? = none,
   says: Text? = none,
   wait: Period? = none,
   minimum: Quorum? = none,
@@ -16,17 +18,17 @@ pub data Write {
 // A correction in the evening of a day, and how many values it has to match.
 pub data Correct { who: Text, wrong: List<Text>, right: List<Text>, on: Int, matches: Int = 1 }
 
-// A call to `release` as a day starts.
-pub data Release { on: Int, max_gap: Duration? = none }
+// A call to `release` as a day starts, which may be dated wrongly too.
+pub data Release { on: Int, dated: Int? = none, max_gap: Duration? = none }
 
-// One for each of 40 days, which outlasts the tests' waits.
-pub fn daily_from(first_day: Int) -> List<Release> {
-  List.filled_by(40, days => Release { on: first_day + days })
+// One a day. The default outlasts most tests' waits.
+pub fn daily_from(first_day: Int, count: Size = 40) -> List<Release> {
+  List.filled_by(count, days => Release { on: first_day + days })
 }
 
 pub fn submit(edit pool: Pool<Text>, write: Write) {
-  Write { who, path, on, says, wait, minimum } = write
-  pool.submit(says else who, who, path, noon(on), wait, minimum)
+  Write { who, path, on, dated, says, wait, minimum } = write
+  pool.submit(says else who, who, path, noon(dated else on), wait, minimum)
 }
 
 // Gives each batch, discard and refusal, which have to be the same if the pool is saved and
@@ -96,7 +98,7 @@ fn events_of(edit pool: Pool<Text>, release: Release) -> List<Text> {
 }
 
 fn batches_of(edit pool: Pool<Text>, release: Release) -> List<Batch<Text>> {
-  now = midnight(release.on)
+  now = midnight(release.dated else release.on)
   max_gap = release.max_gap else return pool.release(now, _ => 0)
   pool.release(now, _ => 0, max_gap)
 }

@@ -2,6 +2,7 @@
 
 import bytes
 import company { GapTooLong, Policy, Pool }
+import ./days { Release, Write, daily_from, outcome }
 import ./helpers { acme, day, midnight, new_pool, noon, restarted }
 
 // It holds Ann's value, and has run the round of day 1.
@@ -85,4 +86,37 @@ test "the longest gap of all is refused or run by the same rule" {
   expect pool.release(earliest, _ => 0) == []
   expect pool.release(latest, _ => 0, latest - earliest - 1us) fails GapTooLong { .. }
   expect pool.release(latest, _ => 0, latest - earliest) == []
+}
+
+test "a refusal says which two rounds were too far apart" {
+  var pool = feedback_box()
+  expect pool.release(midnight(92), _ => 0) fails GapTooLong(refusal)
+    and "{refusal}"
+      == "the round of 1970-04-03T00:00:00.000Z is more than max_gap after the last, "
+        + "of 1970-01-02T00:00:00.000Z"
+}
+
+// The rest are wrong dates that go unnoticed, as README.md warns.
+
+const ann = Write { who: "ann", path: acme }
+const bob = Write { who: "bob", path: acme }
+const cat = Write { who: "cat", path: acme }
+
+test "a submission that's dated ahead is held until that date, and is no company before it" {
+  writes = [Write { ..ann, dated: 30 }, bob, Write { ..cat, on: 30 }]
+  expect outcome(new_pool(), writes) == ["day 4, 1 discarded", "day 31, Acme: ann cat"]
+  expect outcome(new_pool(), writes[..2]) == ["day 4, 1 discarded", "day 34, 1 discarded"]
+}
+
+test "a round that's ahead but within the limit ends waits, and stops rounds until that date" {
+  writes = [ann, Write { ..bob, on: 1 }, Write { ..cat, on: 1 }]
+  releases = [Release { on: 1 }, Release { on: 1, dated: 91 }] + daily_from(2, count: 100)
+  expect outcome(new_pool(), writes, [], releases)
+    == ["day 1, 1 discarded", "day 92, Acme: bob cat"]
+}
+
+test "a first round that's far ahead ends no wait, but stops rounds until that date" {
+  releases = [Release { on: 1, dated: 400 }] + daily_from(1, count: 410)
+  expect outcome(new_pool(), [ann, Write { ..bob, on: 1 }], [], releases)
+    == ["day 401, Acme: ann bob"]
 }
