@@ -272,7 +272,7 @@ Accepting converts nothing and checks nothing. It only takes your word.
 
 Saves used not to record versions, and the values in those are read as version 1. If yours were
 already at a later one, they'd be upgraded again. So read that save once through
-`type OldPool = distinct Pool<T>`, as [tests/upgrading.tests](tests/upgrading.tests) does.
+`type OldPool = distinct Pool<T>`, as [tests/old_saves.tests](tests/old_saves.tests) does.
 
 ## If you have already saved a plain record
 Its bytes don't say which version its values are, so you have to know. Stop the program, and keep a

@@ -2,15 +2,14 @@
 // pool is saved.
 
 import bytes { Bytes }
-import codec
 import company { Batch, Policy, Pool }
 import ./helpers { acme, at }
 
 // The first version was in dollars, and the second is in cents.
-data PayV1 is Bytes { amount: u32 }
-data Pay { amount: Int }
+pub data PayV1 is Bytes { amount: u32 }
+pub data Pay { amount: Int }
 
-Pay is Bytes {
+pub Pay is Bytes {
   version = 2
   fn upgrade(take old: PayV1) -> Pay { Pay { amount: Int(old.amount) * 100 } }
 }
@@ -22,7 +21,7 @@ fn save<T: Owned + Copy + Bytes<bytes.Anywhere>>(values: [T]) -> List<u8> {
 }
 
 // These draws leave the values in the order that they were submitted.
-fn restore<T: Owned + Copy + Bytes<bytes.Anywhere>>(saved: [u8]) -> List<T>? {
+pub fn restore<T: Owned + Copy + Bytes<bytes.Anywhere>>(saved: [u8]) -> List<T>? {
   var pool = try bytes.try_decode<Pool<T>>(saved)
   pool.release(at(1h), n => n - 1).flat_map(batch => batch.values)
 }
@@ -82,20 +81,4 @@ test "a pool and its batches mean the same, whichever version saved them" (
   current = (all_in_cents(batched), all_in_cents(held))
   expect restore_state<Survey>(save_state(batched, held)) == current
   expect restore_state<Survey>(save_state(current.0, current.1)) == current
-}
-
-// A pool with 300 cents, from before saves recorded versions. README.md says how to read it.
-const cents_with_no_version = """
-  85911efd25bf340fa0c3f5e01bb5b4528383a54b59618ec51b00a493d6011b00a493d6a1074d19ab1c447c949183
-  a18ec5b1c91b00a493d61b00a493d60081cc39192c0143616e6e1b00a493d6614441636d6500
-  """
-
-type OldPool = distinct Pool<Pay>
-
-OldPool is Bytes
-
-test "a later version that was saved with no number can be read without an upgrade" {
-  saved = try codec.from_hex(cents_with_no_version.replace("\n", ""))
-  pool = (try bytes.try_decode<OldPool>(saved)).value
-  expect restore<Pay>(bytes.encode(pool)) == [Pay { amount: 300 }]
 }
