@@ -1,3 +1,5 @@
+// The basics of submitting and releasing, in hourly rounds. AGENTS.md says where other tests go.
+
 import random
 import ./tests/helpers { at, describe, engineering, mobile, search }
 
