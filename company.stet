@@ -10,6 +10,7 @@ import ./core/batch as batching {
 }
 import ./core/checksum
 import ./core/group { group_in }
+import ./core/moments { moment_limit }
 import ./core/report {
   Report, aging_cuts_no_wait, all_aged, contributor_count, have_waited_in_full, is_corrected,
   repeats_count_once,
@@ -263,7 +264,7 @@ pub fn Pool.release(
   claim if succeeds {
     every batch in result {
       batch.released_at.micros()
-        == max(now.micros() - now.micros().floor_mod(@policy.interval.micros()), -(1 << 59))
+        == max(now.micros() - now.micros().floor_mod(@policy.interval.micros()), -moment_limit)
     }
   }
 
@@ -324,7 +325,7 @@ pub fn Pool.next_round(self, now: Moment) -> Moment {
   claim result.micros() == min(
     (max(now, @last_round else now).micros().floor_div(@policy.interval.micros()) + 1)
       * @policy.interval.micros(),
-    1 << 59,
+    moment_limit,
   )
 
   latest = max(now, @last_round else now)

@@ -8,6 +8,7 @@ import ./core/counting { contributors_of }
 import ./core/fairness
 import ./core/group { headcount_at_least }
 import ./core/likeness { are_alike, have_same_numbers, is_renaming }
+import ./core/moments { moment_limit }
 import ./core/report { Report, all_aged, contributor_count, waiting_in }
 import ./core/rules { Rules }
 import ./core/shuffle { drawn }
@@ -52,16 +53,31 @@ pub port Dice {
   roll(sides: Int) -> Int
 }
 
-pub data Correction { contributor: Text, wrong: List<Text>, right: List<Text> }
+data Arrival<T: Owned + Copy> {
+  value: T,
+  contributor: Text,
+  path: List<Text>,
+  time: Moment,
+  wait: Period?,
+  minimum: Quorum?,
+}
 
-pub type Call<T: Owned + Copy> =
-  | submit(T, List<Text>, Moment, Period?, Quorum?)
-  | correct(Correction)
-  | release(Moment, Duration)
+data Correction { contributor: Text, wrong: List<Text>, right: List<Text> }
+
+// One call that changes a pool. A list of them is a history.
+type Call<T: Owned + Copy> = submit(Arrival<T>) | correct(Correction) | release(Moment, Duration)
+
+fn submit_arrival<T: Owned + Copy>(edit pool: Pool<T>, arrival: Arrival<T>) {
+  Arrival { value, contributor, path, time, wait, minimum } = arrival
+  pool.submit(value, contributor, path, time, wait, minimum) catch _ {}
+}
 
 // Someone who writes alone is never published, whatever they submit and whatever the clock does.
 fn write_alone<T: Owned + Copy>(empty: Pool<T>, author: Text, calls: [Call<T>]) -> List<Batch<T>> {
   require empty.held_count() == 0, empty.policy.min_contributors >= 2
+  proved require every call in calls {
+    if call is :submit(arrival) { arrival.contributor == author }
+  }
 
   claim result.is_empty()
 
@@ -73,11 +89,7 @@ fn write_alone<T: Owned + Copy>(empty: Pool<T>, author: Text, calls: [Call<T>]) 
     invariant pool.is_all_from(author)
 
     match call {
-      :submit(value, path, now, wait, minimum) => pool.submit(
-        value, author, path, now, wait, minimum,
-      ) catch _ {
-        continue
-      }
+      :submit(arrival) => submit_arrival(edit pool, arrival)
       :correct(Correction { contributor, wrong, right }) => {
         _ = pool.correct_path(contributor, wrong, right) catch _ { continue }
       }
@@ -126,34 +138,17 @@ fn wrong_path_is_left_for_good<T: Owned + Copy>(
   }
 }
 
-// A submission, and the other time in the same interval at which it might have come.
-data Arrival<T: Owned + Copy> {
-  value: T,
-  contributor: Text,
-  path: List<Text>,
-  wait: Period?,
-  minimum: Quorum?,
-  time: Moment,
-  other_time: Moment,
-}
-
-type Event<T: Owned + Copy> = submit(Arrival<T>) | correct(Correction) | release(Moment, Duration)
-
-spec fn Arrival.stays_in_interval(self, interval: Period) -> Bool {
-  @time.micros().floor_div(interval.micros()) == @other_time.micros().floor_div(interval.micros())
-}
-
 // However early it's dated, a value never moves up or is discarded until its whole wait has passed
 // since the first round that was run with it taking part. This follows one through any history, by
 // its writer's name, and returns that round. `round_cuts_no_wait` has the claim about discards.
 fn early_date_cuts_no_wait<T: Owned + Copy>(
   edit pool: Pool<T>,
   arrival: Arrival<T>,
-  later: [Event<T>],
+  later: [Call<T>],
 ) -> Moment? {
   proved require every report in pool.reports() { report.contributor != arrival.contributor }
-  proved require every event in later {
-    if event is :submit(other) { other.contributor != arrival.contributor }
+  proved require every call in later {
+    if call is :submit(other) { other.contributor != arrival.contributor }
   }
 
   claim every report in pool.reports() {
@@ -170,10 +165,10 @@ fn early_date_cuts_no_wait<T: Owned + Copy>(
   submit_arrival(edit pool, arrival)
 
   var first_round: Moment? = none
-  for event in later {
+  for call in later {
     invariant waits_from(pool, author, earliest, first_round)
 
-    match event {
+    match call {
       :submit(other) => submit_arrival(edit pool, other)
       :correct(Correction { contributor, wrong, right }) => {
         _ = pool.correct_path(contributor, wrong, right) catch _ { continue }
@@ -240,7 +235,8 @@ spec fn waits_from<T: Owned + Copy>(
       report.contributor != author or report.joined == first and first <= report.since <= last
     }
   } else {
-    (pool.latest_round() is not some(last) or last < earliest or earliest.micros() == 1 << 59)
+    // `earliest` is after the last round, unless time has run out and there's no later Moment.
+    (pool.latest_round() is not some(last) or last < earliest or earliest.micros() == moment_limit)
       and every report in pool.reports() {
         report.contributor != author
           or report.level == 0 and report.joined == earliest and report.since == earliest
@@ -248,22 +244,19 @@ spec fn waits_from<T: Owned + Copy>(
   }
 }
 
-fn submit_arrival<T: Owned + Copy>(edit pool: Pool<T>, arrival: Arrival<T>) {
-  Arrival { value, contributor, path, wait, minimum, time, .. } = arrival
-  pool.submit(value, contributor, path, time, wait, minimum) catch _ {}
-}
-
 // Not even the pool itself shows when in its interval a value arrived, whatever fields it gains.
 fn submit_at_either_time<T: Owned + Copy>(
   pool: Pool<T>,
   arrival: Arrival<T>,
+  other_time: Moment,
 ) -> (Pool<T>, Pool<T>) {
-  claim if arrival.stays_in_interval(pool.policy.interval) { identical(result.0, result.1) }
+  claim if share_an_interval(arrival.time, other_time, pool.policy) {
+    identical(result.0, result.1)
+  }
 
-  Arrival { value, contributor, path, wait, minimum, time, other_time } = arrival
   var a = pool, b = pool
-  a.submit(value, contributor, path, time, wait, minimum) catch _ {}
-  b.submit(value, contributor, path, other_time, wait, minimum) catch _ {}
+  submit_arrival(edit a, arrival)
+  submit_arrival(edit b, Arrival { ..arrival, time: other_time })
   (a, b)
 }
 
@@ -272,28 +265,31 @@ fn submit_at_either_time<T: Owned + Copy>(
 fn play_twice<T: Owned + Copy>(
   empty: Pool<T>,
   aliases: Map<Text, Text>,
-  events: [Event<T>],
+  calls: [Call<T>],
+  other_times: [Moment],
 ) -> (Pool<T>, Pool<T>) {
   proved require empty.held_count() == 0, is_renaming(aliases)
-  proved require every event in events {
-    if event is :submit(arrival) {
-      aliases.has(arrival.contributor) and arrival.stays_in_interval(empty.policy.interval)
+  proved require other_times.size == calls.size,
+    every at, call in calls {
+      if call is :submit(arrival) {
+        aliases.has(arrival.contributor)
+          and share_an_interval(arrival.time, other_times[at], empty.policy)
+      }
     }
-  }
 
-  proved require every event in events {
-    if event is :correct(correction) { aliases.has(correction.contributor) }
+  proved require every call in calls {
+    if call is :correct(correction) { aliases.has(correction.contributor) }
   }
 
   claim differ_only_in_names(result.0, result.1, aliases)
 
   var a = empty, b = empty
-  for event in events {
+  for at, call in calls {
     // This is what `release_both` needs, so its claim covers every round.
     invariant a.policy == empty.policy and differ_only_in_names(a, b, aliases)
 
-    match event {
-      :submit(arrival) => submit_to_both(edit a, edit b, aliases, arrival)
+    match call {
+      :submit(arrival) => submit_to_both(edit a, edit b, aliases, arrival, other_times[at])
       :correct(correction) => correct_both(edit a, edit b, aliases, correction)
       :release(now, max_gap) => _ = release_both(edit a, edit b, aliases, now, max_gap)
     }
@@ -307,18 +303,21 @@ fn submit_to_both<T: Owned + Copy>(
   edit b: Pool<T>,
   aliases: Map<Text, Text>,
   arrival: Arrival<T>,
+  other_time: Moment,
 ) {
   proved require differ_only_in_names(a, b, aliases), aliases.has(arrival.contributor)
-  proved require arrival.stays_in_interval(a.policy.interval)
+  proved require share_an_interval(arrival.time, other_time, a.policy)
 
   claim differ_only_in_names(a, b, aliases) and a.policy == old a.policy
 
-  Arrival { value, contributor, path, wait, minimum, time, other_time } = arrival
-
   // Both times lead to the same round, which is all that a pool keeps of them.
-  prove a.next_round(time) == b.next_round(other_time)
-  a.submit(value, contributor, path, time, wait, minimum) catch _ {}
-  b.submit(value, aliases[contributor], path, other_time, wait, minimum) catch _ {}
+  prove a.next_round(arrival.time) == b.next_round(other_time)
+  submit_arrival(edit a, arrival)
+  submit_arrival(edit b, Arrival {
+    ..arrival,
+    contributor: aliases[arrival.contributor],
+    time: other_time,
+  })
 }
 
 fn correct_both<T: Owned + Copy>(
@@ -403,6 +402,10 @@ fn release_both<T: Owned + Copy>(
   (from_a, from_b)
 }
 
+spec fn share_an_interval(a: Moment, b: Moment, policy: Policy) -> Bool {
+  a.micros().floor_div(policy.interval.micros()) == b.micros().floor_div(policy.interval.micros())
+}
+
 spec fn both_drew_the_same() -> Bool {
   half = drawn().size / 2
   have_same_numbers(drawn()[..half], drawn()[half..])
@@ -468,8 +471,7 @@ fn round_never_panics<T: Owned + Copy>(edit pool: Pool<T>, now: Moment, max_gap:
 fn submission_never_panics<T: Owned + Copy>(edit pool: Pool<T>, arrival: Arrival<T>) {
   claim never panics
 
-  Arrival { value, contributor, path, wait, minimum, time, .. } = arrival
-  pool.submit(value, contributor, path, time, wait, minimum) catch _ {}
+  submit_arrival(edit pool, arrival)
 }
 
 fn correction_never_panics<T: Owned + Copy>(edit pool: Pool<T>, correction: Correction) {
@@ -528,11 +530,11 @@ fn prove_for<T: Owned + Copy>(policy: Policy, arrivals: [Arrival<T>]) {
   }
 
   _ = write_alone<T>(pool, "", [])
-  _ = play_twice<T>(pool, Map(), [])
+  _ = play_twice<T>(pool, Map(), [], [])
   round_never_panics(edit pool, Moment.epoch(), 0s)
   wrong_date_never_stops_it(edit pool, Moment.epoch(), Moment.epoch())
   for arrival in arrivals {
-    _ = submit_at_either_time(pool, arrival)
+    _ = submit_at_either_time(pool, arrival, Moment.epoch())
     submission_never_panics(edit pool, arrival)
 
     var fresh = Pool<T>.new(policy)
