@@ -13,7 +13,6 @@ import ./core/group { group_in }
 import ./core/moments { moment_limit }
 import ./core/report {
   Report, aging_cuts_no_wait, all_aged, contributor_count, have_waited_in_full, is_corrected,
-  repeats_count_once,
 }
 import ./core/rules { Rules }
 import ./core/shuffle { drawn }
@@ -371,18 +370,4 @@ internal spec fn Pool.latest_round(self) -> Moment? { @last_round }
 
 internal spec fn Pool.passes_checksum(self) -> Bool {
   @crc == checksum_of(@policy, @terms, @last_round, @discarded_count, @held)
-}
-
-internal spec fn Pool.is_all_from(self, author: Text) -> Bool {
-  every report in @held { report.contributor == author }
-}
-
-internal proof fn Pool.one_author_counts_once(self, author: Text) {
-  require @is_all_from(author)
-
-  claim every category: List<Text> {
-    every round: Moment { contributor_count(group_in(@held, category, round)) <= 1 }
-  } by {
-    repeats_count_once(group_in(@held, category, round), author)
-  }
 }
