@@ -9,11 +9,10 @@ import ./core/batch as batching {
   are_shuffled, is_batch_of, is_in_full_category, is_released, left_by,
 }
 import ./core/checksum
+import ./core/counting { contributor_count }
 import ./core/group { group_in }
 import ./core/moments { moment_limit }
-import ./core/report {
-  Report, aging_cuts_no_wait, all_aged, contributor_count, have_waited_in_full, is_corrected,
-}
+import ./core/report { Report, aging_cuts_no_wait, all_aged, have_waited_in_full, is_corrected }
 import ./core/rules { Rules }
 import ./core/shuffle { drawn }
 import ./core/terms as category_terms { are_faultless, are_sound, is_first_fault }

@@ -8,12 +8,12 @@
 import bytes { Bytes }
 import ./company { Batch, Period, Policy, Pool, Quorum }
 import ./core/batch { is_released, left_by }
-import ./core/counting { contributors_of }
+import ./core/counting { contributor_count, contributors_of, repeats_count_once }
 import ./core/fairness
-import ./core/group { group_in, headcount_at_least }
+import ./core/group { group_in, headcount_at_least, waiting_in }
 import ./core/likeness { are_alike, have_same_numbers, is_renaming }
 import ./core/moments { moment_limit }
-import ./core/report { Report, contributor_count, repeats_count_once, waiting_in }
+import ./core/report { Report }
 import ./core/rules { Rules }
 import ./core/shuffle { drawn }
 

@@ -1,8 +1,11 @@
 // Turns the largest group of each full category into a batch. This is the only way out for a value.
 // A category is full if that group's headcount meets its minimum.
 
-import ./group { asked_by, content_with, find_headcount, group_in, headcount, headcount_is_exact }
-import ./report { Category, Report, contributor_count, waiting_in }
+import ./counting { contributor_count }
+import ./group {
+  asked_by, content_with, find_headcount, group_in, headcount, headcount_is_exact, waiting_in,
+}
+import ./report { Category, Report }
 import ./rules { Rules }
 import ./shuffle { Draw, drawn, is_shuffle, shuffle }
 

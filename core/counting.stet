@@ -1,6 +1,14 @@
-// Lemmas about counting different contributors. None of this is ever run.
+// What it means to count different contributors, and lemmas about that. None of this is ever run.
 
-import ./report { Report, contributor_count }
+import ./report { Report }
+
+// Only a contributor's first report counts.
+pub spec fn contributor_count<T: Owned + Copy>(reports: [Report<T>]) -> Int {
+  last = reports.last() else return 0
+  earlier = reports[..reports.size - 1]
+  is_repeat = any report in earlier { report.contributor == last.contributor }
+  contributor_count(earlier) + if is_repeat { 0 } else { 1 }
+}
 
 pub spec fn contributors_of<T: Owned + Copy>(reports: [Report<T>]) -> [Str] {
   opaque
@@ -34,4 +42,12 @@ pub proof fn counts_at_most<T: Owned + Copy>(reports: [Report<T>], names: [Str])
   claim contributor_count(reports) <= names.size
 
   pigeonhole(contributors_of(reports), name => name, names)
+}
+
+pub proof fn repeats_count_once<T: Owned + Copy>(reports: [Report<T>], author: Text) {
+  require every report in reports { report.contributor == author }
+
+  claim contributor_count(reports) <= 1
+
+  if reports.size > 1 { repeats_count_once(reports[..reports.size - 1], author) }
 }

@@ -4,8 +4,8 @@
 // A value that's content with a group's headcount can join it and spoil nothing. So the largest
 // group is all the values that accept some headcount, and that number is enough to describe it.
 
-import ./counting { contributors_of, counts_at_least, counts_at_most }
-import ./report { Report, contributor_count, waiting_in }
+import ./counting { contributor_count, contributors_of, counts_at_least, counts_at_most }
+import ./report { Report }
 
 // What one report asks for. These are sorted in place of the reports, to save copying the values.
 data Request { contributor: Str, minimum: Int }
@@ -38,6 +38,15 @@ pub fn find_headcount<T: Owned + Copy>(reports: [Report<T>]) -> Int {
 }
 
 // The claims are written in these terms, which share nothing with the code above.
+
+// The reports that a round finds in a category.
+pub spec fn waiting_in<T: Owned + Copy>(
+  reports: [Report<T>],
+  category: [Text],
+  round: Moment,
+) -> [Report<T>] {
+  reports.filter(report => report.since <= round and report.path[report.level..] == category)
+}
 
 // A writer who states no minimum is content with any batch.
 pub spec fn asked_by<T: Owned + Copy>(report: Report<T>) -> Int { report.min_contributors else 1 }

@@ -2,11 +2,11 @@
 // correction does the same to both. None of this is ever run.
 
 import ./batch { Batch, are_shuffled, is_output, is_released, left_by }
-import ./counting { contributors_of }
+import ./counting { contributor_count, contributors_of }
 import ./group {
-  asked_by, content_with, group_in, headcount, headcount_at_least, headcount_is_exact,
+  asked_by, content_with, group_in, headcount, headcount_at_least, headcount_is_exact, waiting_in,
 }
-import ./report { Report, all_aged, contributor_count, is_corrected, waiting_in }
+import ./report { Report, all_aged, is_corrected }
 import ./rules { Rules }
 import ./shuffle { Draw }
 

@@ -175,23 +175,6 @@ pub spec fn is_corrected<T: Owned + Copy>(
     }
 }
 
-// Only a contributor's first report counts.
-pub spec fn contributor_count<T: Owned + Copy>(reports: [Report<T>]) -> Int {
-  last = reports.last() else return 0
-  earlier = reports[..reports.size - 1]
-  is_repeat = any report in earlier { report.contributor == last.contributor }
-  contributor_count(earlier) + if is_repeat { 0 } else { 1 }
-}
-
-// The reports that a round finds in a category.
-pub spec fn waiting_in<T: Owned + Copy>(
-  reports: [Report<T>],
-  category: [Text],
-  round: Moment,
-) -> [Report<T>] {
-  reports.filter(report => report.since <= round and report.path[report.level..] == category)
-}
-
 // `aged` has claims of its own, which say what this is.
 pub spec fn all_aged<T: Owned + Copy>(
   reports: [Report<T>],
@@ -200,14 +183,6 @@ pub spec fn all_aged<T: Owned + Copy>(
   rules: Rules,
 ) -> [Report<T>] {
   reports.filter_map(report => report.aged(round, last_round, rules))
-}
-
-pub proof fn repeats_count_once<T: Owned + Copy>(reports: [Report<T>], author: Text) {
-  require every report in reports { report.contributor == author }
-
-  claim contributor_count(reports) <= 1
-
-  if reports.size > 1 { repeats_count_once(reports[..reports.size - 1], author) }
 }
 
 pub proof fn aging_cuts_no_wait<T: Owned + Copy>(
