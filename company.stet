@@ -20,8 +20,9 @@ import ./core/terms as category_terms { are_faultless, are_sound, is_first_fault
 // The values of one category, in a shuffled order, and the round that released them.
 pub type Batch<T: Owned + Copy> = batching.Batch<T>
 
-// A user's record of their saved types says which modules declare these two, so don't move them.
+// A user's record of their saved types says which module declares this, so don't move it.
 pub type Quorum = Int where it >= 1
+
 pub type Period = report.Period  // A Duration that is more than 0.
 
 pub data Policy {

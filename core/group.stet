@@ -37,7 +37,7 @@ pub fn find_headcount<T: Owned + Copy>(reports: [Report<T>]) -> Int {
   largest
 }
 
-// The claims are written in these terms, which share nothing with the code above.
+// The claims use these spec functions, which call none of the code above.
 
 // The reports that a round finds in a category.
 pub spec fn waiting_in<T: Owned + Copy>(

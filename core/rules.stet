@@ -37,7 +37,7 @@ fn Rules.position_of(self, category: [Text]) -> Int? {
   if at < @terms.size and @terms[at].category == category { at } else { none }
 }
 
-// The claims are written in these terms, which share nothing with the code above.
+// The claims use these spec functions, which call none of the code above.
 
 spec fn Rules.terms_of(self, category: [Text]) -> Terms? {
   @terms[try @terms.find_where(entry => entry.category == category)]
