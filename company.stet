@@ -75,7 +75,7 @@ pub type Pool<T: Owned + Copy> {
   crc: u32?,
 }
   // Restoring a pool tests this, and so refuses one that's damaged or has no checksum.
-  claim @crc == checksum_of(@policy, @terms, @last_round, @discarded_count, @held)
+  claim @crc == @current_checksum()
   claim are_sound(@terms, @policy.min_contributors)
   claim have_waited_in_full(@held, Rules(@policy, @terms))
   claim every method { @policy == old @policy and @terms == old @terms }
@@ -88,8 +88,7 @@ pub fn Pool.new(policy: Policy) -> Pool<T> {
   claim result.policy == policy and result.terms.is_empty() and result.held.is_empty()
   claim result.last_round is none and result.discarded_count == 0
 
-  crc = checksum_of<T>(policy, [], none, 0, [])
-  Pool { policy, held: [], last_round: none, discarded_count: 0, crc }
+  Pool<T>.empty(policy, [])
 }
 
 // Makes a pool in which some categories have their own wait or minimum, for the whole of its life.
@@ -104,9 +103,14 @@ pub fn Pool.with_terms(policy: Policy, terms: [Terms]) -> Pool<T> fails BadTerms
       and result.discarded_count == 0
   }
 
-  sorted = category_terms.checked(terms, policy.min_contributors)
-  crc = checksum_of<T>(policy, sorted, none, 0, [])
-  Pool { policy, terms: sorted, held: [], last_round: none, discarded_count: 0, crc }
+  Pool<T>.empty(policy, category_terms.checked(terms, policy.min_contributors))
+}
+
+fn Pool.empty(policy: Policy, take terms: List<Terms>) -> Pool<T> {
+  proved require are_sound(terms, policy.min_contributors)
+
+  crc = checksum.of_pool<T>(policy, terms, none, 0, [])
+  Pool { policy, terms, held: [], last_round: none, discarded_count: 0, crc }
 }
 
 // Holds a value, which takes part from the next round on. The path goes from the narrowest category
@@ -148,6 +152,7 @@ pub fn Pool.submit(
   arrival = Report.new(value, contributor, path, wait, min_contributors, @next_round(now))
   @crc = @crc.map(earlier => checksum.add_report(earlier, arrival))
   @held.push(arrival)
+  proof checksum.last_report_is_added_last(@held)  // The proof is far slower without this.
 }
 
 // Gives `right_path` to each of a contributor's held values whose whole path is `wrong_path`, and
@@ -193,7 +198,7 @@ pub fn Pool.correct_path(
     if report.matches(contributor, wrong_path) { report.correct(right_path, @last_round, rules) }
   }
 
-  @crc = checksum_of(@policy, @terms, @last_round, @discarded_count, @held)
+  @crc = checksum.of_pool(@policy, @terms, @last_round, @discarded_count, @held)
   matched
 }
 
@@ -313,7 +318,7 @@ pub fn Pool.release(
   @held = @held.filter_map(report => report.aged(round, @last_round, rules))
   @discarded_count += unreleased_count - @held.size
   @last_round = round
-  @crc = checksum_of(@policy, @terms, @last_round, @discarded_count, @held)
+  @crc = checksum.of_pool(@policy, @terms, @last_round, @discarded_count, @held)
   released.batches
 }
 
@@ -338,26 +343,10 @@ pub fn Pool.held_count(self) -> Size {
   @held.size
 }
 
-fn checksum_of<T: Owned + Copy>(
-  policy: Policy,
-  terms: [Terms],
-  last_round: Moment?,
-  discarded_count: Size,
-  held: [Report<T>],
-) -> u32 {
-  var sum: u32 = 0
-  for number in [
-    policy.min_contributors,
-    policy.wait.micros(),
-    policy.interval.micros(),
-    discarded_count,
-  ] {
-    sum = checksum.add_number(sum, number)
-  }
-
-  sum = checksum.add_terms(sum, terms)
-  if last_round is some(round) { sum = checksum.add_number(sum, round.micros()) }
-  checksum.add_reports(sum, held)
+// A method that has changed the pool can't call this, since a pool has to pass its checksum
+// whenever it's handed to a function. So those pass the fields themselves.
+spec fn Pool.current_checksum(self) -> u32 {
+  checksum.of_pool(@policy, @terms, @last_round, @discarded_count, @held)
 }
 
 // These are for proved.stet, which can't see the pool's fields.
@@ -368,6 +357,4 @@ internal spec fn Pool.rules(self) -> Rules { Rules(@policy, @terms) }
 
 internal spec fn Pool.latest_round(self) -> Moment? { @last_round }
 
-internal spec fn Pool.passes_checksum(self) -> Bool {
-  @crc == checksum_of(@policy, @terms, @last_round, @discarded_count, @held)
-}
+internal spec fn Pool.passes_checksum(self) -> Bool { @crc == @current_checksum() }

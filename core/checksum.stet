@@ -6,31 +6,39 @@
 // used.
 
 import crc { crc32c }
+import ../company { Policy }
 import ./report { Report }
 import ./terms { Terms }
 
-pub fn add_number(earlier: u32, number: Int) -> u32 { crc32c(earlier, u64.wrap(number).le_bytes()) }
-
-fn add_text(earlier: u32, text: Str) -> u32 { crc32c(add_number(earlier, text.size), text) }
-
-// What isn't stated counts as 0, which no wait or minimum can be.
-pub fn add_terms(earlier: u32, entries: [Terms]) -> u32 {
-  var sum = earlier
-  for entry in entries {
-    for number in [
-      entry.wait?.micros() else 0,
-      entry.min_contributors else 0,
-      entry.category.size,
-    ] {
-      sum = add_number(sum, number)
-    }
-
-    for name in entry.category { sum = add_text(sum, name) }
+pub fn of_pool<T: Owned + Copy>(
+  policy: Policy,
+  terms: [Terms],
+  last_round: Moment?,
+  discarded_count: Size,
+  held: [Report<T>],
+) -> u32 {
+  var sum: u32 = 0
+  for number in [
+    policy.min_contributors,
+    policy.wait.micros(),
+    policy.interval.micros(),
+    discarded_count,
+  ] {
+    sum = add_number(sum, number)
   }
 
+  sum = add_terms(sum, terms)
+  if last_round is some(round) { sum = add_number(sum, round.micros()) }
+  add_reports(sum, held)
+}
+
+fn add_reports<T: Owned + Copy>(earlier: u32, reports: [Report<T>]) -> u32 {
+  var sum = earlier
+  for report in reports { sum = add_report(sum, report) }
   sum
 }
 
+// The reports come last, so that a submission only has to add its own.
 pub fn add_report<T: Owned + Copy>(earlier: u32, report: Report<T>) -> u32 {
   var sum = add_text(earlier, report.contributor)
   for number in [
@@ -50,8 +58,36 @@ pub fn add_report<T: Owned + Copy>(earlier: u32, report: Report<T>) -> u32 {
   sum
 }
 
-pub fn add_reports<T: Owned + Copy>(earlier: u32, reports: [Report<T>]) -> u32 {
+// What isn't stated counts as 0, which no wait or minimum can be.
+fn add_terms(earlier: u32, entries: [Terms]) -> u32 {
   var sum = earlier
-  for report in reports { sum = add_report(sum, report) }
+  for entry in entries {
+    for number in [
+      entry.wait?.micros() else 0,
+      entry.min_contributors else 0,
+      entry.category.size,
+    ] {
+      sum = add_number(sum, number)
+    }
+
+    for name in entry.category { sum = add_text(sum, name) }
+  }
+
   sum
+}
+
+fn add_number(earlier: u32, number: Int) -> u32 { crc32c(earlier, u64.wrap(number).le_bytes()) }
+
+fn add_text(earlier: u32, text: Str) -> u32 { crc32c(add_number(earlier, text.size), text) }
+
+pub proof fn last_report_is_added_last<T: Owned + Copy>(reports: [Report<T>]) {
+  require not reports.is_empty()
+  require reports.size <= 1 << 48  // Only a proof's lists can be longer.
+
+  spec last = reports.size - 1
+
+  claim every earlier: u32 {
+    add_reports(earlier, reports)
+      == add_report(add_reports(earlier, reports[..last]), reports[last])
+  }
 }
