@@ -5,14 +5,13 @@
 pub module
 
 import bytes { Bytes }
-import ./core/batch as batching {
-  are_shuffled, is_batch_of, is_in_full_category, is_released, left_by,
-}
+import ./core/batch as batching
 import ./core/checksum
 import ./core/counting { contributor_count }
 import ./core/group { group_in }
 import ./core/moments { moment_limit }
 import ./core/report { Report, aging_cuts_no_wait, all_aged, have_waited_in_full, is_corrected }
+import ./core/round_spec { are_drawn_from_groups, is_batch_of, is_in_full_category, left_by }
 import ./core/rules { Rules }
 import ./core/shuffle { drawn }
 import ./core/terms as category_terms { are_faultless, are_sound, is_first_fault }
@@ -252,7 +251,7 @@ pub fn Pool.release(
   }
 
   // Its order is the one that the supplied numbers choose, whatever its size.
-  claim if succeeds { are_shuffled(result, before, due, drawn()) }
+  claim if succeeds { are_drawn_from_groups(result, before, due, drawn()) }
 
   // Each of its values has waited in full for each narrower category on its path.
   claim if succeeds {

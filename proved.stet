@@ -7,13 +7,13 @@
 
 import bytes { Bytes }
 import ./company { Batch, Period, Policy, Pool, Quorum }
-import ./core/batch { is_released, left_by }
 import ./core/counting { contributor_count, contributors_of, repeats_count_once }
 import ./core/fairness
 import ./core/group { group_in, headcount_at_least, waiting_in }
 import ./core/likeness { are_alike, have_same_numbers, is_renaming }
 import ./core/moments { moment_limit }
 import ./core/report { Report }
+import ./core/round_spec { is_released, left_by }
 import ./core/rules { Rules }
 import ./core/shuffle { drawn }
 

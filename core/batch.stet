@@ -1,15 +1,18 @@
 // Turns the largest group of each full category into a batch. This is the only way out for a value.
 // A category is full if that group's headcount meets its minimum.
 
-import ./counting { contributor_count }
-import ./group {
-  asked_by, content_with, find_headcount, group_in, headcount, headcount_is_exact, waiting_in,
-}
+import ./group { content_with, find_headcount, group_in, headcount, headcount_is_exact, waiting_in }
 import ./report { Category, Report }
+import ./round_spec {
+  are_drawn_from_groups, is_batch_of, is_in_full_category, is_output, is_released,
+}
 import ./rules { Rules }
 import ./shuffle { Draw, drawn, is_shuffle, shuffle }
 
+part batch_lemmas
+
 // The values of one category, released together. It has no place for a contributor or an arrival.
+// A user's record of their saved types says where this is declared, so don't move it.
 pub data Batch<T: Owned + Copy> { category: Category, released_at: Moment, values: List<T> }
 
 // What a round releases, and the headcount of each category that has a batch.
@@ -28,7 +31,7 @@ pub fn full_batches<T: Owned + Copy>(
   random_below: fn(Int) -> Int,
 ) -> Released<T> {
   claim is_output(result.batches, reports, round, rules)
-  claim are_shuffled(result.batches, reports, round, drawn())
+  claim are_drawn_from_groups(result.batches, reports, round, drawn())
   claim every report in reports {
     result.includes(report, round) == is_released(report, reports, round, rules)
   }
@@ -36,7 +39,7 @@ pub fn full_batches<T: Owned + Copy>(
   var released = unshuffled_batches(reports, round, rules)
   spec unshuffled = released.batches
   shuffle_each(edit released.batches, random_below)
-  proof shuffles_are_of_groups(released.batches, unshuffled, reports, round, drawn())
+  proof the_originals_were_the_groups(released.batches, unshuffled, reports, round, drawn())
   released
 }
 
@@ -81,11 +84,12 @@ fn unshuffled_batches<T: Owned + Copy>(
 }
 
 fn shuffle_each<T: Owned + Copy>(edit batches: [Batch<T>], random_below: fn(Int) -> Int) {
-  claim are_reordered(batches, old batches) and are_shuffles(batches, old batches, drawn())
+  claim differ_only_in_order(batches, old batches)
+    and are_drawn_from_originals(batches, old batches, drawn())
 
   for at in 0..batches.size {
     // The batches that are done account for every draw so far.
-    invariant are_shuffles(batches[..at], old batches, drawn())
+    invariant are_drawn_from_originals(batches[..at], old batches, drawn())
 
     shuffle(edit batches[at].values, random_below)
   }
@@ -157,150 +161,4 @@ fn accepting_values<T: Owned + Copy>(reports: [Report<T>], count: Int) -> List<T
   claim identical(result, content_with(reports, count).map(report => report.value))
 
   reports.filter_map(report => if report.accepts(count) { some(report.value) } else { none })
-}
-
-// All that `Pool.release` claims of the batches of a round that it runs, apart from their shuffles.
-pub spec fn is_output<T: Owned + Copy>(
-  batches: [Batch<T>],
-  reports: [Report<T>],
-  round: Moment,
-  rules: Rules,
-) -> Bool {
-  (every batch in batches { is_batch_of(batch, reports, round, rules) })
-    and (every report in reports {
-      if is_in_full_category(report, reports, round, rules) {
-        any batch in batches { batch.category == report.path[report.level..] }
-      }
-    })
-    and every j in 0..batches.size {
-      every i in 0..j { batches[i].category < batches[j].category }
-    }
-}
-
-// The batch has exactly the values of its category's largest group, whose contributors are as many
-// as the category needs, and as each of its writers asked for.
-pub spec fn is_batch_of<T: Owned + Copy>(
-  batch: Batch<T>,
-  reports: [Report<T>],
-  round: Moment,
-  rules: Rules,
-) -> Bool {
-  sources = group_in(reports, batch.category, round)
-  batch.released_at == round
-    and contributor_count(sources) >= rules.minimum_in(batch.category)
-    and contributor_count(sources) == headcount(waiting_in(reports, batch.category, round))
-    and is_permutation(batch.values, sources.map(report => report.value))
-}
-
-// Each batch in turn was shuffled by draws of its own, and none is left over.
-pub spec fn are_shuffled<T: Owned + Copy>(
-  batches: [Batch<T>],
-  reports: [Report<T>],
-  round: Moment,
-  draws: [Draw],
-) -> Bool {
-  last = batches.last() else return draws.is_empty()
-  arrivals = group_in(reports, last.category, round).map(report => report.value)
-  start = draws.size - max(arrivals.size - 1, 0)
-  start >= 0
-    and is_shuffle(last.values, arrivals, draws[start..])
-    and are_shuffled(batches[..batches.size - 1], reports, round, draws[..start])
-}
-
-pub spec fn is_in_full_category<T: Owned + Copy>(
-  report: Report<T>,
-  reports: [Report<T>],
-  round: Moment,
-  rules: Rules,
-) -> Bool {
-  category = report.path[report.level..]
-  report.since <= round
-    and headcount(waiting_in(reports, category, round)) >= rules.minimum_in(category)
-}
-
-pub spec fn is_released<T: Owned + Copy>(
-  report: Report<T>,
-  reports: [Report<T>],
-  round: Moment,
-  rules: Rules,
-) -> Bool {
-  is_in_full_category(report, reports, round, rules)
-    and asked_by(report) <= headcount(waiting_in(reports, report.path[report.level..], round))
-}
-
-// The reports that a round doesn't release.
-pub spec fn left_by<T: Owned + Copy>(
-  reports: [Report<T>],
-  round: Moment,
-  rules: Rules,
-) -> [Report<T>] {
-  reports.filter(report => not is_released(report, reports, round, rules))
-}
-
-// The rest is only for proofs.
-
-spec fn are_in_order_of_arrival<T: Owned + Copy>(
-  batches: [Batch<T>],
-  reports: [Report<T>],
-  round: Moment,
-) -> Bool {
-  every batch in batches {
-    identical(batch.values, group_in(reports, batch.category, round).map(report => report.value))
-  }
-}
-
-spec fn are_reordered<T: Owned + Copy>(batches: [Batch<T>], originals: [Batch<T>]) -> Bool {
-  batches.size == originals.size and every i in 0..batches.size {
-    batches[i].category == originals[i].category
-      and batches[i].released_at == originals[i].released_at
-      and is_permutation(batches[i].values, originals[i].values)
-  }
-}
-
-// Each batch in turn is what its own draws make of the original at the same position.
-spec fn are_shuffles<T: Owned + Copy>(
-  batches: [Batch<T>],
-  originals: [Batch<T>],
-  draws: [Draw],
-) -> Bool {
-  last = batches.last() else return draws.is_empty()
-  original = originals.get(batches.size - 1) else return false
-  start = draws.size - max(original.values.size - 1, 0)
-  start >= 0
-    and is_shuffle(last.values, original.values, draws[start..])
-    and are_shuffles(batches[..batches.size - 1], originals, draws[..start])
-}
-
-proof fn shuffles_are_of_groups<T: Owned + Copy>(
-  batches: [Batch<T>],
-  originals: [Batch<T>],
-  reports: [Report<T>],
-  round: Moment,
-  draws: [Draw],
-) {
-  require batches.size <= originals.size,
-    every i in 0..batches.size { batches[i].category == originals[i].category }
-  require are_shuffles(batches, originals, draws),
-    are_in_order_of_arrival(originals, reports, round)
-
-  claim are_shuffled(batches, reports, round, draws)
-
-  if not batches.is_empty() {
-    spec last = batches.size - 1
-    spec start = draws.size - max(originals[last].values.size - 1, 0)
-    shuffles_are_of_groups(batches[..last], originals, reports, round, draws[..start])
-  }
-}
-
-proof fn waiting_in_two_steps<T: Owned + Copy>(
-  reports: [Report<T>],
-  category: [Text],
-  round: Moment,
-) {
-  claim identical(
-    waiting_in(reports, category, round),
-    reports
-      .filter(report => report.since <= round)
-      .filter(report => report.path[report.level..] == category),
-  )
 }

@@ -1,12 +1,13 @@
 // Lemmas about two lists of reports that differ only in their contributors' names: a round or a
 // correction does the same to both. None of this is ever run.
 
-import ./batch { Batch, are_shuffled, is_output, is_released, left_by }
+import ./batch { Batch }
 import ./counting { contributor_count, contributors_of }
 import ./group {
   asked_by, content_with, group_in, headcount, headcount_at_least, headcount_is_exact, waiting_in,
 }
 import ./report { Report, all_aged, is_corrected }
+import ./round_spec { are_drawn_from_groups, is_output, is_released, left_by }
 import ./rules { Rules }
 import ./shuffle { Draw }
 
@@ -260,7 +261,8 @@ pub proof fn orders_agree<T: Owned + Copy>(
   require is_renaming(aliases), are_alike(a, b, aliases)
   require from_a.size == from_b.size,
     every i in 0..from_a.size { from_a[i].category == from_b[i].category }
-  require are_shuffled(from_a, a, round, draws_a), are_shuffled(from_b, b, round, draws_b)
+  require are_drawn_from_groups(from_a, a, round, draws_a),
+    are_drawn_from_groups(from_b, b, round, draws_b)
 
   claim draws_a.size == draws_b.size
   claim if have_same_numbers(draws_a, draws_b) {
