@@ -7,22 +7,19 @@ pub module
 import bytes { Bytes }
 import ./core/batch as batching
 import ./core/checksum
-import ./core/counting { contributor_count }
-import ./core/group { group_in }
 import ./core/moments { moment_limit }
 import ./core/report { Report, aging_cuts_no_wait, all_aged, have_waited_in_full, is_corrected }
-import ./core/round_spec { are_drawn_from_groups, is_batch_of, is_in_full_category, left_by }
+import ./core/round_spec {
+  are_drawn_from_groups, are_sorted_by_category, cover_every_full_category, has_enough_company,
+  has_served_its_waits, is_batch_of, is_dated_by_interval, is_too_long_after, left_by,
+}
 import ./core/rules { Rules }
 import ./core/shuffle { drawn }
 import ./core/terms as category_terms { are_faultless, are_sound, is_first_fault }
 
-// The values of one category, in a shuffled order, and the round that released them.
-pub type Batch<T: Owned + Copy> = batching.Batch<T>
-
-// A user's record of their saved types says which module declares this, so don't move it.
-pub type Quorum = Int where it >= 1
-
-pub type Period = report.Period  // A Duration that is more than 0.
+// `Policy` and `Quorum` have to stay in this file. A user's record of their saved types says where
+// each is declared, and moving one would have them confirm a rename. That's why core/ imports this
+// file back, and it should take nothing else from here.
 
 pub data Policy {
   // How many different contributors every batch needs. Terms and writers can only ask for more.
@@ -33,6 +30,15 @@ pub data Policy {
   // Rounds fall on the multiples of this, counted from the start of 1970 in UTC.
   interval: Period,
 }
+
+pub type Quorum = Int where it >= 1
+
+// A Duration that is more than 0.
+pub type Period = report.Period
+
+// Batch { category, released_at, values } has the values of one category, in a shuffled order, and
+// the round that released them.
+pub type Batch<T: Owned + Copy> = batching.Batch<T>
 
 // Terms { category, wait, min_contributors } give one category a wait, a minimum or both, in place
 // of the policy's. They name it as a batch does, and don't apply to those inside it or above it.
@@ -219,79 +225,36 @@ pub fn Pool.release(
   spec before = old @held
   spec due = now.round_down((old @policy).interval)
   spec in_force = Rules(old @policy, old @terms)
-  spec has_run = old @last_round is some(previous) and due <= previous
+  spec was_run_before = old @last_round is some(previous) and due <= previous
   spec unreleased = left_by(before, due, in_force)
 
   // It's refused just when the gap is over the limit, and then it changes and draws nothing.
-  claim fails
-    == (old @last_round is some(previous)
-      and due.micros() - previous.micros() > max(max_gap.micros(), 2 * @policy.interval.micros()))
+  claim fails == is_too_long_after(due, old @last_round, max_gap, @policy.interval)
+  claim if fails { identical(self, old self) and drawn().is_empty() }
   claim if fails GapTooLong(refusal) {
     refusal.last_round == old @last_round and refusal.due_round == due
   }
 
-  claim if fails { identical(self, old self) and drawn().is_empty() }
-
-  // A batch has exactly the values of its category's largest group, from enough different
-  // contributors.
-  claim if succeeds {
-    every batch in result { is_batch_of(batch, before, due, in_force) }
-  }
-
-  // No value is among fewer than its writer, its category or the policy asked for.
-  claim if succeeds {
-    every batch in result {
-      every report in group_in(before, batch.category, due) {
-        contributor_count(group_in(before, batch.category, due)) >= max(
-          report.min_contributors else 0,
-          max(in_force.minimum_in(batch.category), @policy.min_contributors),
-        )
-      }
-    }
-  }
-
-  // Its order is the one that the supplied numbers choose, whatever its size.
-  claim if succeeds { are_drawn_from_groups(result, before, due, drawn()) }
-
-  // Each of its values has waited in full for each narrower category on its path.
-  claim if succeeds {
-    every batch in result {
-      every report in group_in(before, batch.category, due) {
-        batch.released_at.micros() - report.joined.micros()
-          >= in_force.waits_along(report.path, report.path.size - batch.category.size, report.wait)
-      }
-    }
-  }
-
-  // Its time is a multiple of the interval, unless that would be before the earliest Moment.
-  claim if succeeds {
-    every batch in result {
-      batch.released_at.micros()
-        == max(now.micros() - now.micros().floor_mod(@policy.interval.micros()), -moment_limit)
-    }
-  }
-
-  // Batches are in order of category, and none comes twice.
-  claim if succeeds {
-    every j in 0..result.size {
-      every i in 0..j { result[i].category < result[j].category }
-    }
-  }
-
   // A round is only run once.
-  claim if has_run { succeeds and result.is_empty() and identical(self, old self) }
-  claim has_run or fails or @last_round == due
+  claim if was_run_before { succeeds and result.is_empty() and identical(self, old self) }
+  claim fails or was_run_before or @last_round == due
 
-  // It releases every category that's full.
-  claim has_run or fails or every report in before {
-    if is_in_full_category(report, before, due, in_force) {
-      any batch in result { batch.category == report.path[report.level..] }
-    }
-  }
+  // It releases the largest group of each full category. core/round_spec.stet spells these out.
+  claim fails or every batch in result { is_batch_of(batch, before, due, in_force) }
+  claim fails or every batch in result { has_enough_company(batch, before, due, in_force) }
+  claim fails or every batch in result { has_served_its_waits(batch, before, due, in_force) }
+  claim fails or every batch in result { is_dated_by_interval(batch, now, @policy.interval) }
+  claim fails or are_drawn_from_groups(result, before, due, drawn())
+  claim fails or are_sorted_by_category(result)
+  claim fails or was_run_before or cover_every_full_category(result, before, due, in_force)
 
   // What it released is gone, the rest has only aged, and each discard is counted.
-  claim has_run or fails or identical(@held, all_aged(unreleased, due, old @last_round, in_force))
-  claim has_run or fails or @held.size + @discarded_count == unreleased.size + old @discarded_count
+  claim fails
+    or was_run_before
+    or identical(@held, all_aged(unreleased, due, old @last_round, in_force))
+  claim fails
+    or was_run_before
+    or @held.size + @discarded_count == unreleased.size + old @discarded_count
   claim identical(self, Pool {
     ..old self,
     held: @held,
@@ -348,7 +311,7 @@ spec fn Pool.current_checksum(self) -> u32 {
   checksum.of_pool(@policy, @terms, @last_round, @discarded_count, @held)
 }
 
-// These are for proved.stet, which can't see the pool's fields.
+// These are for the laws in proved.stet, which can't see the pool's fields.
 
 internal spec fn Pool.reports(self) -> [Report<T>] { @held }
 

@@ -3,8 +3,8 @@
 import ../company { Quorum }
 import ./report { Category, Period }
 
+// A user's record of their saved types says where these two are declared, so don't move them.
 pub data Terms { category: Category, wait: Period? = none, min_contributors: Quorum? = none }
-
 pub type TermsFault = empty_category | named_twice | minimum_below_policy
 
 pub data BadTerms { category: Category, reason: TermsFault }
