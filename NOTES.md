@@ -19,8 +19,8 @@
 7. **Rounds.** Values are only released in rounds at fixed intervals, so submitting never sets off a
    release. A refused release leaves everything as if it had never been called.
 8. **Saves.** Saving and restoring a pool changes none of this, and a save is only restored if it
-   has a checksum and passes it. If I save and upgrade as README.md says, my saved values mean what
-   they meant before.
+   has a checksum and passes it. If I save as README.md says, and upgrade as UPGRADING.md does, my
+   saved values mean what they meant before.
 
 ## Other rules
 - All of a contributor's repeats are released. So one person can supply most of a batch, and a

@@ -1,7 +1,7 @@
 #!/bin/sh
-# Follows README.md's steps for saving and upgrading, in a separate program that adds this package.
-# The types and the `stet accept` commands come from README.md itself. Run this from the package's
-# folder. It takes several minutes if nothing is cached.
+# Follows README.md's steps for saving and UPGRADING.md's for upgrading, in a separate program that
+# adds this package. The types and the `stet accept` commands come from those pages themselves. Run
+# this from the package's folder. It takes several minutes if nothing is cached.
 set -eu
 
 package=$PWD
@@ -10,23 +10,23 @@ trap 'rm -rf "$work"' EXIT
 
 fail() { echo "$1" >&2; exit 1; }
 
-# Prints the block of code in README.md that has these words, without its margin.
-from_readme() {
-  awk -v words="$1" '
+# Prints the block of code in a page that has these words, without its margin.
+from_page() {
+  awk -v words="$2" '
     /^ *```/ && inside && index(block, words) { printf "%s", block }
     /^ *```/ { inside = !inside; block = ""; margin = index($0, "`"); next }
     { block = block substr($0, margin) "\n" }
-  ' "$package/README.md" | grep . || fail "README.md has no code with \`$1\`"
+  ' "$package/$1" | grep . || fail "$1 has no code with \`$2\`"
 }
 
-saving=$(from_readme 'data State')
+saving=$(from_page README.md 'data State')
 dollars=$(echo "$saving" | grep '^data Pay ')
 marked_state=$(echo "$saving" | grep -v '^data Pay ')
 plain_state=$(echo "$marked_state" | sed 's/ { is_saved = true }//')
-cents=$(from_readme 'fn upgrade')
-moving=$(from_readme 'fn move_save')
-accept_upgrade=$(from_readme 'stet accept Pool:same')
-give_up_plain_state=$(from_readme 'stet accept State:lost')
+cents=$(from_page UPGRADING.md 'fn upgrade')
+moving=$(from_page UPGRADING.md 'fn move_save')
+accept_upgrade=$(from_page UPGRADING.md 'stet accept Pool:same')
+give_up_plain_state=$(from_page UPGRADING.md 'stet accept State:lost')
 
 # Writes a program from its state, its type of value and any other body for its main.
 write_program() {

@@ -136,7 +136,7 @@ test "an earlier save can hold a value of each kind" {
     == ["day 10, 1 discarded", "day 16, 1 discarded"]
 }
 
-// A pool with 300 cents, from before saves recorded versions. README.md says how to read it.
+// A pool with 300 cents, from before saves recorded versions. UPGRADING.md says how to read it.
 const cents_with_no_version = """
   85911efd25bf340fa0c3f5e01bb5b4528383a54b59618ec51b00a493d6011b00a493d6a1074d19ab1c447c949183
   a18ec5b1c91b00a493d61b00a493d60081cc39192c0143616e6e1b00a493d6614441636d6500
