@@ -4,7 +4,61 @@ from a very small group. This Stet package holds each value until enough differe
 share its category, and then releases them together, shuffled, at a fixed time. A value that waits
 too long moves to a broader category, and is discarded if none fills.
 
-Add it to a program with `stet add DIR privacy/company`, where DIR is this folder.
+You submit each value with its contributor and a *path* of categories, such as team, department and
+firm. A *pool* holds the values, and releases them in *rounds*, as one *batch* for each category.
+
+It's proved that every batch has enough different contributors, that it shows neither their names
+nor when in an interval they wrote, and that no wait is cut short. [What's proved](#whats-proved)
+has the exact promises, and says which are only tested. Some of your writers' privacy depends on
+your program, so read [what's left to you](#whats-left-to-you) before you publish anything.
+
+## A first example
+Make a program and add the package to it, where DIR is the full path of this folder.
+
+```sh
+stet new feedback tool empty
+cd feedback
+stet add DIR privacy/company
+```
+
+Put this in src/main.stet.
+
+```stet
+import privacy/company { Policy, Pool }
+
+fn main() {
+  // A batch needs 2 people. A value waits for 3 days in each category, and rounds are daily.
+  var pool = Pool<Text>.new(Policy { min_contributors: 2, wait: 72h, interval: 24h })
+  now = Clock.now()
+  pool.submit("Builds are slow.", "ann", ["Search", "Engineering", "Acme"], now)
+  pool.submit("Too many meetings.", "bob", ["Search", "Engineering", "Acme"], now)
+  pool.submit("I feel ignored.", "cat", ["Payroll", "Finance", "Acme"], now)
+
+  // This pretends that it's midnight already. A real program has to pass the real time.
+  midnight = pool.next_round(now)
+  for batch in pool.release(midnight, n => Random.below(n)) {
+    // The values come shuffled, and are only sorted here to print the same each time.
+    Console.print("{batch.category[0]}: {batch.values.sorted().join(" ")}")
+  }
+}
+```
+
+`stet run` prints this, and ends.
+
+```text
+Search: Builds are slow. Too many meetings.
+```
+
+Ann and Bob are company for each other, so their comments come out together, without their names.
+Cat is alone in Payroll, so hers is still held. Later rounds would move it up to Finance and then to
+Acme, and discard it if nobody joined it.
+
+[demo/main.stet](demo/main.stet) follows a feedback box for eleven days, and shows all of that. In
+this folder, build it with `stet build demo/main.stet -o tmp/demo`, and run `tmp/demo`.
+
+## Running it for real
+A real program passes the real time, and sleeps until each round. This one prints nothing until
+midnight UTC, and runs until it's stopped.
 
 ```stet
 import clock
@@ -32,8 +86,24 @@ fn main() {
 }
 ```
 
-[demo/main.stet](demo/main.stet) follows a feedback box for eleven days. Build it with
-`stet build demo/main.stet -o tmp/demo`, and run `tmp/demo`.
+## What's left to you
+- **Give each person one id.** Ids are compared exactly, so "Ann" and "ann" count as two. People who
+  collude, or who can make up ids, can fill a category and pick out the value that isn't theirs.
+- **Pass the real time.** A pool has no clock, and only refuses a `release` that's dated far ahead.
+- **Supply unpredictable randomness.** Anyone who knows a seed can undo the shuffle, and learn the
+  order of arrival.
+- **Publish only batches.** A saved pool says who wrote what, and the two counts show when. What
+  `correct_path` returns shows whether someone wrote, so that's for the operator alone too.
+- **Save the pool before you publish a round.** Otherwise a crash brings those values back, and
+  anyone who compares the two batches can pick out a value that was added in between. Save the
+  batches with it, [as shown below](#saving-a-pool-with-its-batches), so that they aren't lost.
+- **Keep a saved pool safe, and restore only the latest.** Its checksum catches accidents, but not
+  someone who edits it. An older copy would release its values again, so never publish from a copy
+  that you made to check an upgrade.
+- **Choose a long interval.** A batch's time can show the interval in which its last contributor
+  wrote, though not which value is theirs.
+- **Mind what the values say.** They're released as written, even if one is signed, or if everyone
+  in a team gave the same answer.
 
 ## Calls
 | Call | What it does |
@@ -175,25 +245,6 @@ batches = pool.release(Clock.now(), n => Random.below(n), max_gap: 200 * 24h)
 
 Save the pool and publish those batches, as for any round. The pool doesn't remember the limit.
 Don't work one out from the refusal and retry, since that would let every wrong date through.
-
-## What's left to you
-- **Give each person one id.** Ids are compared exactly, so "Ann" and "ann" count as two. People who
-  collude, or who can make up ids, can fill a category and pick out the value that isn't theirs.
-- **Pass the real time.** A pool has no clock, and only refuses a `release` that's dated far ahead.
-- **Supply unpredictable randomness.** Anyone who knows a seed can undo the shuffle, and learn the
-  order of arrival.
-- **Publish only batches.** A saved pool says who wrote what, and the two counts show when. What
-  `correct_path` returns shows whether someone wrote, so that's for the operator alone too.
-- **Save the pool before you publish a round.** Otherwise a crash brings those values back, and
-  anyone who compares the two batches can pick out a value that was added in between. Save the
-  batches with it, [as shown below](#saving-a-pool-with-its-batches), so that they aren't lost.
-- **Keep a saved pool safe, and restore only the latest.** Its checksum catches accidents, but not
-  someone who edits it. An older copy would release its values again, so never publish from a copy
-  that you made to check an upgrade.
-- **Choose a long interval.** A batch's time can show the interval in which its last contributor
-  wrote, though not which value is theirs.
-- **Mind what the values say.** They're released as written, even if one is signed, or if everyone
-  in a team gave the same answer.
 
 ## Saving a pool with its batches
 Keep both in one record, and **mark it `is_saved = true`.** Only then does the save record the
