@@ -7,10 +7,11 @@ too long moves to a broader category, and is discarded if none fills.
 You submit each value with its contributor and a *path* of categories, such as team, department and
 firm. A *pool* holds the values, and releases them in *rounds*, as one *batch* for each category.
 
-It's proved that every batch has enough different contributors, that it shows neither their names
-nor when in an interval they wrote, and that no wait is cut short. [What's proved](#whats-proved)
-has the exact promises, and says which are only tested. Some of your writers' privacy depends on
-your program, so read [what's left to you](#whats-left-to-you) before you publish anything.
+It's proved that every batch has enough different contributors, that it doesn't depend on their
+names or on when in an interval they wrote, and that no wait is cut short, going by the times that
+you pass. [What's proved](#whats-proved) has the exact promises, and the last section says
+[what's only tested](#whats-only-tested). Some of your writers' privacy depends on your program, so
+read [what's left to you](#whats-left-to-you) before you publish anything.
 
 ## A first example
 Make a program and add the package to it, where DIR is the full path of this folder.
@@ -223,16 +224,16 @@ Call `release` each round even when the pool is empty, or a quiet spell counts a
 
 A submission that's dated too early still has its whole wait, since that starts at its first round.
 So does one that arrives during an outage. **These wrong dates still go unnoticed:**
-- **A round that's ahead, but within the limit.** It ends the waits that are running early, and
-  nothing more is released until that date.
-- **A pool's first round, however far ahead,** since it has nothing to go by. It ends no wait, but
-  nothing more is released until that date.
-- **A round that's behind.** If it's no later than the last, it does nothing. Otherwise it's run,
-  and starts waits from its own date, so setting the clock right shortens them as an outage would.
+- **A round that's ahead, but within the limit,** ends the waits that are running early, and nothing
+  more is released until that date.
+- **A pool's first round** is run however far ahead it is, since it has nothing to go by. It ends no
+  wait, but nothing more is released until that date.
+- **A round that's behind** does nothing if it's no later than the last. Otherwise it's run, and
+  starts waits from its own date, so setting the clock right shortens them as an outage would.
   That's only refused if the jump is over the limit, and passing a longer limit lets it through.
-- **A submission that's ahead.** Its value is held until that date.
-- **A submission that's behind.** Its value can take part in a round that was due before it was
-  really written, if that round hasn't been run yet.
+- **A submission that's ahead** has its value held until that date.
+- **A submission that's behind** can take part in a round that was due before it was really written,
+  if that round hasn't been run yet.
 
 If a refusal came from a wrong clock, set it right, and carry on. After a real outage, each round is
 refused until a call passes a limit that covers the gap. Have a person check the clock and say how
@@ -274,68 +275,88 @@ Read [UPGRADING.md](UPGRADING.md) before you update this package or change your 
 you've already saved a plain record. A wrong step there can change what saved values mean.
 
 ## What's proved
+Stet proves these promises for every input, within the limits that follow them. Each call's claims
+are in [company.stet](company.stet), and [proved.stet](proved.stet) lists the other laws.
+
+**Every batch has enough company.**
 - A batch has only values that were waiting in its category. They come from at least as many
   different contributors as the policy, that category and each of their writers asked for. Repeats
   never count twice: if two or more are required, someone who writes alone is never published,
   whatever they submit, whatever is corrected and whatever the clock does.
+
+**A value goes out as soon as it has company, and only once.**
 - Any of a category's waiting values that would be enough by themselves are released in that round.
   So a batch is the largest group, and asking for more never holds back those who have enough.
+- A round releases at most one batch from a category, and those values leave the pool. Any other
+  stays, unless its wait in its last category has passed. Then it's discarded, and counted.
+
+**A batch doesn't say who wrote it, or exactly when.**
+- Given the same random numbers, every round releases exactly the same if the contributors have
+  other names, or submit at other times in the same intervals, with the calls in the same order.
+- Every batch is shuffled by numbers that `random_below` returned. Each order of different values
+  comes from exactly one choice of numbers. So fair numbers make every order equally likely, whoever
+  wrote first or asked for more. That each answer is used once, and in turn, is only tested.
+- A pool keeps the order of its submissions, but nothing of their times except the round that
+  follows each. A batch's time is `now` rounded down to the interval, no round runs twice, and
+  batches come sorted by category.
+
+**A value stays on its path, and has its whole wait.**
 - A value is only released under a category on its path, and a round only moves it up once its whole
   wait has passed. That wait is its own, else the category's, else the policy's. After a correction,
   its path is the right one, and time waited on the wrong one counts toward its waits.
 - However early its submission is dated, a value never moves up or is discarded until its whole wait
   has passed since its first round, going by the rounds' dates. That leaves out a value that had its
   first round under an earlier version of the package.
+
+**A correction changes only what it should.**
 - A correction counts and changes just the values that match, as described above, and never loses or
   repeats one. A corrected value is never released under a category that was only on the wrong path.
 - A correction is refused exactly when the right path is empty. It changes nothing if it's refused,
   if no value matches, or if the two paths are the same.
-- Terms are refused exactly when an entry is bad, with the first such category and its first reason.
-  Otherwise the pool has just those terms, and no call changes them.
-- A pool keeps the order of its submissions, but nothing of their times except the round that
-  follows each. A batch's time is `now` rounded down to the interval, no round runs twice, and
-  batches come sorted by category.
-- A round releases at most one batch from a category, and those values leave the pool. Any other
-  stays, unless its wait in its last category has passed. Then it's discarded, and counted.
+
+**A round that's too long after the last is refused.**
 - A release is refused exactly when the due round is more than both `max_gap` and two intervals
   after the last. It then gives those two rounds, changes nothing, and never calls `random_below`.
 - If you pass no `max_gap`, a call within 90 days of the last round is never refused. Once a round
   has run, one such call can't put off the next by more than 90 days, or two intervals if longer.
-- Every batch is shuffled by numbers that `random_below` returned. Each order of different values
-  comes from exactly one choice of numbers. So fair numbers make every order equally likely, whoever
-  wrote first or asked for more. That each answer is used once, and in turn, is only tested.
-- Given the same random numbers, every round releases exactly the same if the contributors have
-  other names, or submit at other times in the same intervals, with the calls in the same order.
+
+**A pool keeps its terms, and survives a save.**
+- Terms are refused exactly when an entry is bad, with the first such category and its first reason.
+  Otherwise the pool has just those terms, and no call changes them.
 - A pool that's saved can be restored, and is then just as it was. A save is only restored if it has
   a checksum and passes it. That the checksum notices damage is only tested.
+
+**Good input never causes a panic.**
 - `correct_path` never panics. Nor does `submit`, if any wait or minimum that it's given is
   positive. Nor does `release`, if `random_below` answers in range, and the pool holds and has
   discarded no more than 2^56 values in all.
 
-**Where the proofs stop**
-- They hold whatever `random_below` answers, as long as it doesn't run another pool's round. They
-  take the times and limits that you pass on trust, and say nothing of how long a call takes.
+### Where the proofs stop
+- The proofs hold whatever `random_below` answers, as long as it doesn't run another pool's round.
+  They take the times and limits that you pass on trust, and say nothing of how long a call takes.
 - Stet proves generic code one type at a time. [proved.stet](proved.stet) does so for `Text`, `Int`,
   an empty record, and a variant that holds a float or a Map. Saving is proved for the first three.
   The package never looks inside a value, but that isn't a proof for your type. To get one, put the
   claim that you rely on in your own function that calls the pool, as in
   `claim if succeeds { every batch in result { batch.released_at <= now } }`.
 
-**Only tested**
-- That submitting in another order between two rounds, with no correction in between, changes
-  nothing but the order inside a batch.
-- That the order of the terms changes nothing, and how long a round or a correction of a million
-  values takes.
-- That each of `random_below`'s answers is used once, and in turn. Generated histories are compared
-  with a plain model, which predicts each batch's exact order.
-- Saving values that are records with fields, or that hold a Map, and restoring what was saved by an
-  earlier version of the package or of your type. [slow/upgrade_steps.sh](slow/upgrade_steps.sh),
-  which is run by hand, follows UPGRADING.md's steps in a separate program.
-- That damage to a saved pool is noticed. Three pools are tried with every change of one byte, and
-  each is refused, or keeps its contributors, waits, terms and minimums. Damage to a value itself
-  isn't noticed.
+### What's checked at run time
+Every `min_contributors`, `wait` and `interval` has to be positive, and `random_below(n)` has to
+return a number from 0 to n - 1. Anything else panics, so check numbers from outside, such as a
+writer's minimum, with `Quorum.of(n)` and `Period.of(duration)`, which return none instead. A pool
+that's being restored has to have a checksum, and is tested against it.
 
-**Checked at run time:** every `min_contributors`, `wait` and `interval` has to be positive, and
-`random_below(n)` has to return a number from 0 to n - 1. Anything else panics, so check numbers
-from outside, such as a writer's minimum, with `Quorum.of(n)` and `Period.of(duration)`, which
-return none instead. A pool that's being restored has to have a checksum, and is tested against it.
+## What's only tested
+- Submitting in another order between two rounds, with no correction in between, changes nothing but
+  the order inside a batch.
+- The order of the terms changes nothing.
+- Each of `random_below`'s answers is used once, and in turn. Generated histories are compared with
+  a plain model, which predicts each batch's exact order.
+- A round or a correction of a million values takes seconds, and not minutes.
+- Values that are records with fields, or that hold a Map, can be saved and restored.
+- Saves from earlier versions of the package, or of your type, are read as UPGRADING.md says.
+  [slow/upgrade_steps.sh](slow/upgrade_steps.sh), which is run by hand, follows its steps in a
+  separate program.
+- Damage to a saved pool is noticed. Three pools are tried with every change of one byte, and each
+  is refused, or keeps its contributors, waits, terms and minimums. Damage to a value itself isn't
+  noticed.
