@@ -179,7 +179,6 @@ fn correct_both<T: Owned + Copy>(
   _ = b.correct_path(aliases[contributor], wrong, right) catch _ { return }
 
   prove every i in 0..in_a.size { likeness.is_like(a.reports()[i], b.reports()[i], aliases) } by {
-    prove (in_a[i].contributor == contributor) == (in_b[i].contributor == aliases[contributor])
     if in_a[i].contributor == contributor and in_a[i].path == wrong {
       likeness.they_are_corrected_alike(
         (in_a[i], in_b[i]),
