@@ -15,6 +15,7 @@ first.
 
 If your program has recorded its saved types, `stet check` may stop when you update the package, and
 print a `stet accept` command that ends in `Pool:same`. Run that one, and not one with `:lost`.
+That check can take a minute or two, since it first tries to prove that your saves still open.
 
 ## Changing your type of value
 A saved value can get a new version and an `upgrade` (`stet doc HOW.migrate`). To take `Pay`
